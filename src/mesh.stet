@@ -1,0 +1,80 @@
+// A scene's buildings, as triangles. Both sides of a triangle are solid, so its winding is free.
+import vectors { Vec2, Vec3, vec2 }
+import ./geometry { Vector }
+
+// Three positions in a mesh's `vertices`.
+pub type Triangle = [u32; 3]
+
+pub data Mesh { vertices: List<Vector> = [], triangles: List<Triangle> = [] }
+
+pub type CrossesItself {}
+
+// Cuts a flat polygon into triangles, and adds them. It may be concave, as an L-shaped roof is,
+// where a fan of triangles would shade the courtyard too.
+pub fn Mesh.add_face(edit self, corners: [u32]) {
+  require corners.size >= 3
+
+  if corners is [a, b, c] {
+    @triangles.push([a, b, c])
+    return
+  }
+
+  // A face that has no area can't be seen or cast a shadow.
+  var outline = flatten(@vertices, corners) else return
+  var at = 0, misses = 0
+  while outline.size >= 3 {
+    if misses == outline.size { fail CrossesItself {} }
+    at %= outline.size
+    a = outline[(at + outline.size - 1) % outline.size]
+    b = outline[at]
+    c = outline[(at + 1) % outline.size]
+    if is_ear(outline, a.point, b.point, c.point) {
+      @triangles.push([a.vertex, b.vertex, c.vertex])
+      _ = outline.remove(at)
+      misses = 0
+    } else {
+      at += 1
+      misses += 1
+    }
+  }
+}
+
+type Corner { vertex: u32, point: Vec2<F64> }
+
+// Drops the axis that the face is most square to, so that its corners run counterclockwise.
+// Returns none if they're all in a line.
+fn flatten(vertices: [Vector], corners: [u32]) -> List<Corner>? {
+  first = vertices[corners[0]]
+  var area: Vector = Vec3.zero(), largest: Vector = Vec3.zero()
+  for i in 2..corners.size {
+    piece = (vertices[corners[i - 1]] - first).cross(vertices[corners[i]] - first)
+    area += piece
+    if piece.length_squared() > largest.length_squared() { largest = piece }
+  }
+
+  if largest.length_squared() == 0.0 { return none }
+  axis = largest.dominant_axis()  // The whole area won't do, since a bow tie's halves cancel out.
+  mirror = 1.0.copysign(area.component(axis))
+  corners.map(vertex => {
+    offset = vertices[vertex] - first
+    point = vec2(offset.component((axis + 1) % 3) * mirror, offset.component((axis + 2) % 3))
+    Corner { vertex, point }
+  })
+}
+
+// In square meters. Corners that were drawn in a line are seldom exactly in one after rounding.
+const negligible_area = 1e-7
+
+fn turn(a: Vec2<F64>, b: Vec2<F64>, c: Vec2<F64>) -> F64 { (b - a).cross(c - a) }
+
+// Whether the corner `b` can be cut off, which takes a triangle that's wholly inside the outline.
+fn is_ear(outline: [Corner], a: Vec2<F64>, b: Vec2<F64>, c: Vec2<F64>) -> Bool {
+  if turn(a, b, c).abs() <= negligible_area { return true }
+  turn(a, b, c) > 0.0 and not outline.any(corner => {
+    p = corner.point
+    p != a
+      and p != b
+      and p != c
+      and min(turn(a, b, p), min(turn(b, c, p), turn(c, a, p))) >= -negligible_area
+  })
+}

@@ -1,0 +1,53 @@
+import vectors { vec3 }
+
+fn face(points: [Vector]) -> Mesh {
+  var mesh = Mesh { vertices: copy points }
+  mesh.add_face(List.filled_by(points.size, i => u32(i)))
+  mesh
+}
+
+fn area(mesh: Mesh) -> F64 {
+  var total = 0.0
+  for [a, b, c] in mesh.triangles {
+    corner = mesh.vertices[a]
+    total += (mesh.vertices[b] - corner).cross(mesh.vertices[c] - corner).length() / 2.0
+  }
+
+  total
+}
+
+fn level(points: [(Int, Int)]) -> List<Vector> { points.map(((x, y)) => vec3(F64(x), F64(y), 7.0)) }
+
+type Height = Int where 1 <= it <= 4
+
+// Triangles that spilled outside the face, or overlapped, would add up to more than its area.
+test "a skyline is covered exactly, however it's turned and wherever it starts" (
+  heights: List<Height>,
+  start: u8,
+  is_reversed: Bool,
+  is_upright: Bool,
+  angle: u8,
+) {
+  if heights.is_empty() { return }
+  var steps: List<(Int, Int)> = [(heights.size, 0), (0, 0)]
+  for x, height in heights { steps.extend([(x, height), (x + 1, height)]) }
+  if is_reversed { steps.reverse() }
+  turned = vec2(F64(angle).cos(), F64(angle).sin())
+  points = List.filled_by(steps.size, i => {
+    (x, y) = steps[(i + start) % steps.size]
+    p = vec2(F64(x), F64(y)).rotate(turned)
+    if is_upright { vec3(0.6 * p.x, 0.8 * p.x, p.y) } else { vec3(p.x, p.y, 7.0) }
+  })
+
+  expect area(face(points)).is_near(F64(heights.sum()), 1e-6)
+}
+
+test "a roof keeps a light well that's joined to its edge by a slit" {
+  outer = level([(0, 0), (4, 0), (4, 4), (0, 4), (0, 0)])
+  well = level([(1, 1), (1, 3), (3, 3), (3, 1), (1, 1)])
+  expect area(face(outer + well)) == 12.0
+}
+
+expect area(face(level([(0, 0), (1, 1), (2, 2), (3, 3)]))) == 0.0
+expect face(level([(0, 0), (4, 4), (4, 0), (0, 2)])) fails CrossesItself {}
+expect face(level([(0, 0), (4, 4), (4, 0), (0, 4)])) fails CrossesItself {}
