@@ -1,0 +1,44 @@
+const three_vertices = "v 0 0 0\nv 1 0 0\nv 0 1 2.5\n"
+
+test "reads what modeling programs write" {
+  text = "\u{feff}# A wall\r\nmtllib a.mtl\r\no wall\r\n\r\nv 0 0 0 1 1 1\r\nv\t1 0 0\r\n"
+    + "v 0 1 2.5 # top\r\nvt 0 0\r\nvn 0 0 1\r\ns off\r\nf 1/1/1 2//1 \\\r\n 3/1\r\nf -1 -2 -3"
+  expect parse(text) == Mesh {
+    vertices: [vec3(0.0, 0.0, 0.0), vec3(1.0, 0.0, 0.0), vec3(0.0, 1.0, 2.5)],
+    triangles: [[0, 1, 2], [2, 1, 0]],
+  }
+}
+
+expect parse(three_vertices + "v -1 1 2.5\nf 1 2 3 4").triangles.size == 2
+
+test "a mistake is reported with its line" {
+  (line, problem) = each(
+    ("v 1 2", Problem.bad_vertex),
+    ("v 1 2 nan", Problem.bad_vertex),
+    ("v 1 2 1e9", Problem.bad_vertex),
+    ("f 1 2", Problem.bad_face),
+    ("f 1 2 x", Problem.bad_face),
+    ("f 1 2 4", Problem.missing_vertex),
+    ("f 0 1 2", Problem.missing_vertex),
+    ("f 1 2 -4", Problem.missing_vertex),
+    ("f 1 2 3 \\", Problem.unsupported),
+    ("surf 0 1 0 1 1 2 3", Problem.unsupported),
+    ("solid tower", Problem.unsupported),
+    ("g nothing", Problem.no_faces),
+  )
+
+  error = Error { line: 4, problem }
+  _ = parse("{three_vertices}{line}\n") catch e {
+    expect e == error
+    return
+  }
+
+  panic("it was accepted")
+}
+
+expect parse("v 0 0 0\nv 4 4 0\nv 4 0 0\nv 0 4 0\nf 1 2 3 4") fails Error {
+  line: 5,
+  problem: :tangled_face,
+}
+
+expect parse("") fails Error { line: 1, problem: :no_faces }
