@@ -12,9 +12,32 @@ pub type Position = Int where -(1 << 30) <= it <= 1 << 30
 pub data Window { left: Position, right: Position, top: Position, bottom: Position }
   where left <= right and top <= bottom
 
+pub fn Window.empty() -> Window { Window { left: 0, right: 0, top: 0, bottom: 0 } }
+
+pub fn Window.cell(x: i16, y: i16) -> Window {
+  Window { left: x, right: Int(x) + 1, top: y, bottom: Int(y) + 1 }
+}
+
 pub fn Window.width(self) -> Size { @right - @left }
 pub fn Window.height(self) -> Size { @bottom - @top }
 pub fn Window.is_empty(self) -> Bool { @left == @right or @top == @bottom }
+
+pub fn Window.overlaps(self, other: Window) -> Bool {
+  max(@left, other.left) < min(@right, other.right)
+    and max(@top, other.top) < min(@bottom, other.bottom)
+}
+
+// The smallest window that has the cells of both.
+pub inline fn Window.union(self, other: Window) -> Window {
+  if @is_empty() { return other }
+  if other.is_empty() { return self }
+  Window {
+    left: min(@left, other.left),
+    right: max(@right, other.right),
+    top: min(@top, other.top),
+    bottom: max(@bottom, other.bottom),
+  }
+}
 
 // The part of the window that has its centers in the box from `low` to `high`.
 pub inline fn Window.within(self, low: Vector, high: Vector) -> Window {

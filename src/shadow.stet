@@ -1,0 +1,215 @@
+// Asks shadow maps whether the sun reaches some points, before and after the work.
+//
+// No map is ever held whole. The points are placed first, which shows what part of each strip of
+// rows will be read. A core then draws just that part, answers its lookups while it's still in the
+// cache, and drops it. The plan depends only on the points, so both scenes use the same texels.
+import arrays
+import parallel
+import vectors { vec3 }
+import ./bins { Bins }
+import ./cascade { Cell, Level, MapSize, Texel, level_count }
+import ./exposure { Exposure }
+import ./geometry { Frame, Vector }
+import ./mesh { Mesh }
+import ./raster { Span, Window }
+import ./sun { Sun }
+
+const strip_rows = 16
+const lanes = 8
+
+// A point is lifted off its surface by this many texels. A texel's center is at most 0.71 from any
+// of its points, so a flat surface can't shade itself at any angle.
+const lift = 0.75
+
+// A point is shaded only by what's nearer to the sun by this many texels, and this share of the
+// point's depth, which covers an F32's rounding.
+const depth_margin = 0.5
+const relative_depth_margin = 1e-6
+
+// A surface gets no sun unless the cosine between them is above this, which only rounding reaches.
+const edge_on = 1e-9
+
+// The normal has a length of 1, and is on the side that's being asked about.
+pub data Surface { point: Vector, normal: Vector }
+
+// Where one sun's maps are. A depth is in meters along the light, and has no near or far limit.
+pub type Maps { frame: Frame, size: MapSize }
+
+pub fn Maps.new(sun: Sun, viewer: Vector, size: MapSize) -> Maps {
+  Maps { frame: Frame.looking(viewer, -sun.direction()), size }
+}
+
+// The width in meters of the texels that a surface's answer rests on.
+pub fn Maps.texel_width_at(self, surface: Surface) -> F64 { @probe(surface).texel_width }
+
+inline fn Maps.texel_at(self, local: Vector) -> Texel {
+  per_meter = F64(@size) / cascade.finest_width
+  x = (local.x * per_meter).floor().to_int() else panic("coordinates are finite")
+  y = (local.y * per_meter).floor().to_int() else panic("coordinates are finite")
+  cascade.locate(@size, Cell { x, y }) else panic("the coarsest map covers every coordinate")
+}
+
+// The texel to read for a surface, and the least depth there that leaves the surface lit.
+type Probe { texel: Texel, lit_depth: F32, texel_width: F64 }
+
+inline fn Maps.probe(self, surface: Surface) -> Probe {
+  normal = @frame.local_direction(surface.normal)
+  point = @frame.local_point(surface.point)
+  var level = @texel_at(point).level
+  loop {
+    texel_width = cascade.texel_width(@size, level)
+    lifted = point + normal * (lift * texel_width)
+    texel = @texel_at(lifted)
+    if texel.level <= level {
+      margin = depth_margin * texel_width + relative_depth_margin * lifted.z.abs()
+      return Probe { texel, lit_depth: F32(lifted.z - margin), texel_width }
+    }
+
+    level = texel.level  // The lift crossed into a coarser map, which needs a larger one.
+  }
+}
+
+// The strips of all the maps are numbered together, from the finest map's top.
+fn Maps.strips_per_map(self) -> Int { @size / strip_rows }
+
+inline fn Maps.strip_of(self, level: Level, row: Int) -> Int {
+  level * @strips_per_map() + (row + @size / 2) / strip_rows
+}
+
+type Lookup { surface: u32, x: i16, y: i16, lit_depth: F32 }
+
+// One map that has lookups. `window` holds all of them.
+type UsedMap { level: Level, window: Window }
+
+pub type Plan {
+  maps: Maps,
+  surface_count: Size,
+  lookups: Bins<Lookup>,  // by strip
+  windows: List<Window>,  // the part of each strip that its lookups read
+  used: List<UsedMap>,
+}
+
+// Plans a lookup for each number in 0..count. One that has no surface counts as shaded.
+pub fn Maps.plan(self, count: u32, surface_at: pure fn(Int) -> Surface?) -> Plan {
+  claim result.surface_count == count
+
+  strip_count = level_count * @strips_per_map()
+  lookups = bins.fill<Lookup>(strip_count, count, (i, edit strips) => {
+    surface = surface_at(i) else return
+    if surface.normal.dot(@frame.forward) > -edge_on { return }  // It faces away from the sun.
+    Probe { texel, lit_depth, .. } = @probe(surface)
+    lookup = Lookup { surface: u32(i), x: texel.x, y: texel.y, lit_depth }
+    strips[@strip_of(texel.level, texel.y)].push(lookup)
+  })
+
+  windows = parallel.filled_by(strip_count, strip => {
+    var window = Window.empty()
+    lookups.each_in(strip, lookup => { window = window.union(Window.cell(lookup.x, lookup.y)) })
+    window
+  })
+
+  var used = List<UsedMap>()
+  for level in 0..level_count {
+    var window = Window.empty()
+    for i in 0..@strips_per_map() {
+      window = window.union(windows[level * @strips_per_map() + i])
+    }
+
+    if not window.is_empty() { used.push(UsedMap { level, window }) }
+  }
+
+  Plan { maps: self, surface_count: count, lookups, windows, used }
+}
+
+// Says what the work does to each of the plan's surfaces.
+pub fn Plan.compare(self, before: Mesh, after: Mesh) -> List<Exposure> {
+  claim result.size == @surface_count
+  claim if identical(before, after) {
+    every sample in result { sample is :always_lit | :always_shaded }
+  }
+
+  lit_before = @sunlit(before)
+  lit_after = @sunlit(after)
+  List.filled_by(@surface_count, i => exposure.classify(lit_before[i], lit_after[i]))
+}
+
+fn Plan.sunlit(self, mesh: Mesh) -> List<Bool> {
+  points = parallel.map(mesh.vertices, vertex => @maps.frame.local_point(vertex))
+  casters = bins.fill<u32>(@windows.size, mesh.triangles.size, (i, edit strips) => {
+    [a, b, c] = mesh.triangles[i]
+    low = points[a].min(points[b]).min(points[c])
+    high = points[a].max(points[b]).max(points[c])
+    @each_strip_under(low, high, strip => strips[strip].push(u32(i)))
+  })
+
+  answers = parallel.filled_by(@windows.size, strip => @lit_in_strip(strip, mesh, points, casters))
+  var is_lit = List.filled(@surface_count, false)
+  for lit_surfaces in answers {
+    for surface in lit_surfaces { is_lit[surface] = true }
+  }
+
+  is_lit
+}
+
+// Visits each strip that reads a texel in the box. Depth plays no part, and nor does the view.
+inline fn Plan.each_strip_under(self, low: Vector, high: Vector, visit: fn(Int)) {
+  for map in @used {
+    per_meter = 1.0 / cascade.texel_width(@maps.size, map.level)
+    box = map.window.within(on_grid(low, per_meter), on_grid(high, per_meter))
+    if box.is_empty() { continue }
+    for strip in @maps.strip_of(map.level, box.top)..=@maps.strip_of(map.level, box.bottom - 1) {
+      if @windows[strip].overlaps(box) { visit(strip) }
+    }
+  }
+}
+
+// The rasterizer has a texel's center at whole numbers, and not its corner.
+inline fn on_grid(local: Vector, per_meter: F64) -> Vector {
+  vec3(local.x * per_meter - 0.5, local.y * per_meter - 0.5, local.z)
+}
+
+// Draws one strip's nearest depths, and returns the surfaces that they leave lit.
+simd fn Plan.lit_in_strip(
+  self,
+  strip: Int,
+  mesh: Mesh,
+  points: [Vector],
+  casters: Bins<u32>,
+) -> List<u32> {
+  window = @windows[strip]
+  per_meter = 1.0 / cascade.texel_width(@maps.size, strip / @maps.strips_per_map())
+  stride = window.width() + lanes
+  var depths = List.filled(stride * window.height(), F32.infinity())
+  casters.each_in(strip, triangle => {
+    corners = arrays.map(mesh.triangles[triangle], vertex => on_grid(points[vertex], per_meter))
+    raster.each_span(corners, window, span => {
+      keep_nearest(edit depths[span.row * stride + span.column..], span)
+    })
+  })
+
+  var lit = List<u32>()
+  @lookups.each_in(strip, lookup => {
+    nearest = depths[(lookup.y - window.top) * stride + (lookup.x - window.left)]
+    if nearest >= lookup.lit_depth { lit.push(lookup.surface) }
+  })
+
+  lit
+}
+
+// Works on whole vectors, so it needs room after the span, which it leaves as it was.
+inline fn keep_nearest(edit depths: [F32], span: Span) {
+  require depths.size >= span.size + lanes
+
+  start = F32(span.z)
+  step = F32(span.step)
+  size = F32(span.size)
+  var offsets: [F32; lanes] = [0.0, 1.0, 2.0, 3.0, 4.0, 5.0, 6.0, 7.0]
+  for at in 0..span.size by lanes {
+    for k in 0..lanes {
+      depth = start + offsets[k] * step
+      stored = depths[at + k]
+      depths[at + k] = if (offsets[k] < size) & (depth < stored) { depth } else { stored }
+      offsets[k] += F32(lanes)
+    }
+  }
+}

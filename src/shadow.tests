@@ -1,0 +1,119 @@
+import random { Rng }
+import ./blocks { Block, block, mesh_of, random_blocks, trace_ray }
+import ./geometry { up }
+
+type Azimuth = Int where 0 <= it <= 360
+type Altitude = Int where 1 <= it <= 90
+
+const viewer: Vector = vec3(0.0, 0.0, 1.5)
+
+fn sun_at(azimuth: Int, altitude: Int) -> Sun {
+  Sun { azimuth: F64(azimuth), altitude: F64(altitude) }
+}
+
+fn level_at(x: F64, y: F64, z: F64 = 0.0) -> Surface {
+  Surface { point: vec3(x, y, z), normal: up }
+}
+
+fn survey(maps: Maps, surfaces: [Surface], before: Mesh, after: Mesh) -> List<Exposure> {
+  maps.plan(u32(surfaces.size), i => surfaces[i]).compare(before, after)
+}
+
+// Level points at all distances from the viewer, so that they fall in several maps.
+fn random_surfaces(edit rng: Rng) -> List<Surface> {
+  List.filled_by(60, _ => {
+    reach = 160.0 * rng.float()
+    level_at((rng.float() - 0.5) * reach, (rng.float() - 0.5) * reach, rng.float() * 10.0)
+  })
+}
+
+test "agrees with a ray tracer, except within two texels of a shadow's edge" (
+  seed: u32,
+  azimuth: Azimuth,
+  altitude: Altitude,
+) {
+  var rng = random.new(seed)
+  scene = random_blocks(edit rng, 6)
+  sun = sun_at(azimuth, altitude)
+  maps = Maps(sun, viewer, 512)
+  surfaces = random_surfaces(edit rng)
+  for i, found in survey(maps, surfaces, Mesh {}, mesh_of(scene)) {
+    point = surfaces[i].point
+    margin = 2.0 * maps.texel_width_at(surfaces[i])
+    if trace_ray(scene, point, sun.direction(), margin) is none { expect found == :always_lit }
+    if trace_ray(scene, point, sun.direction(), -margin) is not none {
+      expect found == :newly_shaded
+    }
+  }
+}
+
+test "building never gives sun, and demolishing never takes it" (
+  seed: u32,
+  azimuth: Azimuth,
+  altitude: Altitude,
+) {
+  var rng = random.new(seed)
+  scene = random_blocks(edit rng, 6)
+  (few, all) = (mesh_of(scene[3..]), mesh_of(scene))
+  maps = Maps(sun_at(azimuth, altitude), viewer, 64)
+  surfaces = random_surfaces(edit rng)
+  expect not survey(maps, surfaces, few, all).has(:newly_lit)
+  expect not survey(maps, surfaces, all, few).has(:newly_shaded)
+}
+
+test "the same buildings in another order show no change" (seed: u32, azimuth: Azimuth) {
+  var rng = random.new(seed)
+  scene = random_blocks(edit rng, 6)
+  maps = Maps(sun_at(azimuth, 30), viewer, 64)
+  found = survey(maps, random_surfaces(edit rng), mesh_of(scene), mesh_of(scene.reversed()))
+  expect found.all(sample => sample is :always_lit | :always_shaded)
+}
+
+test "a flat surface doesn't shade itself, at any tilt" (
+  seed: u32,
+  azimuth: Azimuth,
+  altitude: Altitude,
+) {
+  var rng = random.new(seed)
+  sun = sun_at(azimuth, altitude)
+  normal = vec3(rng.normal(), rng.normal(), rng.normal()).normalize() else return
+  plane = Frame.looking(vec3(3.0, 4.0, 5.0), normal)
+  corners = [vec3(-900.0, -900.0, 0.0), vec3(900.0, -900.0, 0.0), vec3(0.0, 900.0, 0.0)]
+  sheet = Mesh {
+    vertices: corners.map(corner => plane.origin + plane.world_direction(corner)),
+    triangles: [[0, 1, 2]],
+  }
+
+  surfaces = random_surfaces(edit rng).map(surface => {
+    offset = plane.world_direction(vec3(surface.point.x, surface.point.y, 0.0))
+    Surface { point: plane.origin + offset, normal }
+  })
+
+  expected: Exposure = if normal.dot(sun.direction()) > 0.0 { :always_lit } else { :always_shaded }
+  expect survey(Maps(sun, viewer, 64), surfaces, Mesh {}, sheet).all(found => found == expected)
+}
+
+test "a tower shades the viewer from any side, however far away it is" {
+  distance = each(30.0, 3e3, 3e7)
+  azimuth = each(0, 90, 180, 225)
+  sun = sun_at(azimuth, 45)
+  foot = sun.direction() * (distance * 2.0.sqrt())
+  tower = mesh_of([block(foot.x - 5.0, foot.y - 5.0, 10.0, 2.0 * distance)])
+  found =
+    survey(Maps(sun, viewer, 256), [level_at(0.0, 0.0), level_at(30.0, -30.0)], Mesh {}, tower)
+  expect found == [:newly_shaded, :always_lit]
+}
+
+test "a pole that only the finest map can show shades what's near the viewer" {
+  pole = mesh_of([block(0.0, -3.0, 0.2, 9.0), block(500.0, -3.0, 0.2, 9.0)])
+  surfaces = [level_at(0.1, 0.0), level_at(0.3, 0.0), level_at(500.1, 0.0)]
+  expect survey(Maps(sun_at(180, 45), viewer, 256), surfaces, Mesh {}, pole)
+    == [:newly_shaded, :always_lit, :always_lit]
+}
+
+test "no light leaks under a roof at the seams between maps and strips" {
+  roof = mesh_of([Block { low: vec3(-99.0, -99.0, 9.0), high: vec3(99.0, 99.0, 10.0) }])
+  surfaces = List.filled_by(41 * 41, i => level_at(F64(i % 41 - 20), F64(i / 41 - 20)))
+  found = survey(Maps(sun_at(each(0, 45), each(90, 60)), viewer, 64), surfaces, roof, Mesh {})
+  expect found.all(sample => sample == :newly_lit)
+}
