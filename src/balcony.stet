@@ -1,0 +1,87 @@
+// The marked balconies, and the points on their floors that are sampled.
+import ./geometry { Vector, parse_point, up }
+import ./shadow { Surface }
+
+// Samples are this many meters above the marked floor, so that rounding the corners' heights to a
+// centimeter can't bury them in the slab.
+const clearance = 0.01
+
+// The floor is a parallelogram, with the sides `along` and `across` from `corner`.
+pub data Balcony { name: Text, corner: Vector, along: Vector, across: Vector, normal: Vector }
+
+pub table Problem | message: Str {
+  bad_line        | "expected a name and three corners, each X,Y,Z and between -1e8 and 1e8"
+  repeated_name   | "an earlier balcony has the same name"
+  no_area         | "the corners are in a line"
+  too_steep       | "the floor slopes by more than 45 degrees (z has to be up)"
+}
+
+pub data Error { line: Int, problem: Problem }
+
+// Each line has a name and three corners, in order around the floor. A # begins a comment.
+pub fn parse(text: Str) -> List<Balcony> {
+  var balconies = List<Balcony>(), names = Set<Text>()
+  for index, line in text.trim_prefix("\u{feff}").lines() {
+    words = line.cut('#').0.words().list()
+    if words.is_empty() { continue }
+    balcony = parse_balcony(words) catch problem { fail Error { line: index + 1, problem } }
+    if names.has(balcony.name) { fail Error { line: index + 1, problem: :repeated_name } }
+    names.add(balcony.name)
+    balconies.push(balcony)
+  }
+
+  balconies
+}
+
+fn parse_balcony(words: [Str]) -> Balcony {
+  [name, first, second, third] = words else fail Problem.bad_line
+  (some(a), some(b), some(c)) =
+    (parse_point(first), parse_point(second), parse_point(third)) else fail Problem.bad_line
+  normal = (b - a).cross(c - b).normalize() else fail Problem.no_area
+  if normal.z.abs() < normal.xy().length() { fail Problem.too_steep }
+  Balcony { name, corner: a, along: b - a, across: c - b, normal: normal * normal.z.sign() }
+}
+
+// The most that samples may be apart, in meters.
+pub type Spacing = F64 where 0.001 <= it <= 1000.0, "must be from 0.001 to 1000"
+
+// Every sample is held in memory, at about 100 bytes each.
+pub const max_samples = 50_000_000
+
+pub type TooManySamples {}
+
+// The samples of balcony `i` are `surfaces[bounds[i]..bounds[i + 1]]`.
+pub data Samples { surfaces: List<Surface>, bounds: List<Int> }
+
+// Cuts each floor into equal cells, and takes the center of each.
+pub fn sample(balconies: [Balcony], spacing: Spacing) -> Samples {
+  var bounds: List<Int> = [0], total = 0
+  for balcony in balconies {
+    count = i128(cells_in(balcony.along, spacing)) * cells_in(balcony.across, spacing)
+    if total + count > max_samples { fail TooManySamples {} }
+    total += Int(count)
+    bounds.push(total)
+  }
+
+  var surfaces = List<Surface>()
+  surfaces.reserve(total)
+  for balcony in balconies {
+    columns = cells_in(balcony.along, spacing)
+    rows = cells_in(balcony.across, spacing)
+    for row in 0..rows {
+      start = balcony.corner + up * clearance + balcony.across * ((F64(row) + 0.5) / F64(rows))
+      for column in 0..columns {
+        point = start + balcony.along * ((F64(column) + 0.5) / F64(columns))
+        surfaces.push(Surface { point, normal: balcony.normal })
+      }
+    }
+  }
+
+  Samples { surfaces, bounds }
+}
+
+fn cells_in(side: Vector, spacing: Spacing) -> Int {
+  // Without the allowance, a side of 1.2 m that was rounded up would get 13 cells of 10 cm.
+  cells = (side.length() / spacing - 1e-4).ceil().to_int() else panic("a side is finite")
+  max(cells, 1)
+}

@@ -1,0 +1,36 @@
+import vectors { vec3 }
+
+test "reads corners that run either way around" {
+  balconies = parse("# Wing A\n\nA-1 0,0,3 2,0,3 2,1,3\r\n  गच्ची 2,1,6 2,0,6 0,0,6 # roof\n")
+  expect balconies.map(balcony => balcony.name) == ["A-1", "गच्ची"]
+  expect balconies.all(balcony => balcony.normal == up)
+}
+
+expect parse("a 0,0,0 1,0,0") fails Error { line: 1, problem: :bad_line }
+expect parse("\na 0,0,0 1,0,0 1,1") fails Error { line: 2, problem: :bad_line }
+expect parse("a 0,0,0 1,0,0 2,0,0") fails Error { line: 1, problem: :no_area }
+expect parse("a 0,3,0 1,3,0 1,3,1") fails Error { line: 1, problem: :too_steep }
+
+expect parse("a 0,0,0 1,0,0 1,1,0\na 0,0,3 1,0,3 1,1,3") fails Error {
+  line: 2,
+  problem: :repeated_name,
+}
+
+test "samples are the centers of equal cells, and even a tiny floor has one" {
+  samples = sample(parse("a 0,0,0 2,0,0 2,1.5,0\nb 0,0,0 0,0.5,0 1e-9,0.5,0"), 1.0)
+  expect samples.bounds == [0, 4, 5]
+  expect samples.surfaces.map(surface => surface.point) == [
+    vec3(0.5, 0.375, 0.01),
+    vec3(1.5, 0.375, 0.01),
+    vec3(0.5, 1.125, 0.01),
+    vec3(1.5, 1.125, 0.01),
+    vec3(5e-10, 0.25, 0.01),
+  ]
+}
+
+test "a floor has as many samples wherever it is" (x: u16) {
+  text = "a {x}.1,2100000.1,3 {Int(x) + 3}.1,2100000.1,3 {Int(x) + 3}.1,2100001.3,3"
+  expect sample(parse(text), 0.1).surfaces.size == 30 * 12
+}
+
+expect sample(parse("a -1e8,-1e8,0 1e8,-1e8,0 1e8,1e8,0"), 0.001) fails TooManySamples {}
