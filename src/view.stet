@@ -1,0 +1,99 @@
+// Finds the surface that's seen at each pixel. This is done once, and serves for every sun.
+import arrays
+import parallel
+import ./bins
+import ./camera { Camera }
+import ./geometry { Vector, up }
+import ./mesh { Mesh }
+import ./raster { Window }
+import ./shadow { Surface }
+
+const strip_rows = 16
+
+// How far the bare ground is drawn, in meters from the viewer.
+const ground_reach = 20_000.0
+
+// `nearness` is 1 / depth, so it's 0 for the sky. `face` is a position in the view's normals.
+type Pixel { nearness: F64, face: u32 }
+
+pub type View {
+  pub readonly camera: Camera,
+  pixels: List<Pixel>,
+  // One for each triangle and then one for the ground, all turned toward the eye.
+  normals: List<Vector>,
+}
+
+// Meshes often have no street, so level ground is drawn behind them, at their lowest point.
+pub fn View.new(camera: Camera, mesh: Mesh) -> View {
+  eye = camera.frame.origin
+  points = parallel.map(mesh.vertices, vertex => camera.frame.local_point(vertex))
+  normals = parallel.filled_by(mesh.triangles.size + 1, face => {
+    [a, b, c] = arrays.map(mesh.triangles.get(face) else return up, i => mesh.vertices[i])
+    normal = (b - a).cross(c - a).normalize_or_zero()
+    if normal.dot(eye - a) < 0.0 { -normal } else { normal }
+  })
+
+  faces = bins.fill<u32>(
+    camera.height.ceil_div(strip_rows),
+    mesh.triangles.size,
+    (face, edit strips) => {
+      if normals[face].length_squared() == 0.0 { return }
+      camera.each_piece(arrays.map(mesh.triangles[face], i => points[i]), ([a, b, c]) => {
+        box = camera.window().within(a.min(b).min(c), a.max(b).max(c))
+        if box.is_empty() { return }
+        for strip in box.top / strip_rows..box.bottom.ceil_div(strip_rows) {
+          strips[strip].push(u32(face))
+        }
+      })
+    },
+  )
+
+  eye_height = mesh.vertices.min_by(vertex => vertex.z).map(lowest => eye.z - lowest.z)
+  var pixels = List.filled(camera.width * camera.height, Pixel { nearness: 0.0, face: 0 })
+  pixels.parallel_chunks(camera.width * strip_rows, (first, edit strip) => {
+    top = first / camera.width
+    window = Window { ..camera.window(), top, bottom: top + strip.size / camera.width }
+    faces.each_in(top / strip_rows, face => {
+      corners = arrays.map(mesh.triangles[face], i => points[i])
+      camera.each_piece(corners, piece => draw(piece, face, window, edit strip))
+    })
+
+    if eye_height is some(height) and height > 0.0 {
+      draw_ground(camera, height, u32(mesh.triangles.size), window, edit strip)
+    }
+  })
+
+  View { camera, pixels, normals }
+}
+
+fn draw(corners: [Vector; 3], face: u32, window: Window, edit strip: [Pixel]) {
+  raster.each_span(corners, window, span => {
+    start = span.row * window.width() + span.column
+    for i, edit pixel in strip[start..start + span.size] {
+      nearness = span.z + F64(i) * span.step
+      if nearness > pixel.nearness { pixel = Pixel { nearness, face } }
+    }
+  })
+}
+
+fn draw_ground(camera: Camera, eye_height: F64, face: u32, window: Window, edit strip: [Pixel]) {
+  for i, edit pixel in strip {
+    if pixel.nearness > 0.0 { continue }
+    ray = camera.ray(i % camera.width, window.top + i / camera.width)
+    nearness = -ray.z / eye_height
+    if nearness * ground_reach > ray.length() { pixel = Pixel { nearness, face } }
+  }
+}
+
+pub fn View.pixel_count(self) -> Size { @pixels.size }
+
+// Pixels are numbered along each row, from the top left. Returns none for the sky.
+pub inline fn View.surface(self, index: Int) -> Surface? {
+  pixel = @pixels[index]
+  if pixel.nearness == 0.0 { return none }
+  ray = @camera.ray(index % @camera.width, index / @camera.width)
+  Surface {
+    point: @camera.frame.origin + ray * (1.0 / pixel.nearness),
+    normal: @normals[pixel.face],
+  }
+}

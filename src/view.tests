@@ -1,0 +1,48 @@
+import random
+import vectors { vec3 }
+import ./blocks { Block, block, mesh_of, random_blocks, trace_ray }
+
+fn view_of(scene: [Block], eye: Vector, target: Vector, width: Int, height: Int) -> View {
+  View(Camera.aimed(eye, target, 90.0, width, height) else panic("they're apart"), mesh_of(scene))
+}
+
+test "each pixel shows what a ray tracer finds there" (seed: u32) {
+  var rng = random.new(seed)
+
+  // The slab passes under the eye and behind it, so it's cut by the near plane.
+  slab = Block { low: vec3(-200.0, -200.0, -1.0), high: vec3(200.0, 200.0, 0.0) }
+  scene = random_blocks(edit rng, 8) + [slab]
+  eye = vec3(rng.normal(), rng.normal(), 1.0 + 20.0 * rng.float())
+  if trace_ray(scene, eye, up, 0.1) == 0.0 { return }  // The tracer can't see out of a block.
+  view = view_of(scene, eye, eye + vec3(rng.normal(), rng.normal(), 0.3 * rng.normal()), 9, 19)
+  for i in 0..view.pixel_count() {
+    ray = view.camera.ray(i % 9, i / 9)
+    if trace_ray(scene, eye, ray) is some(depth) {
+      surface = view.surface(i) else panic("pixel {i} is a hole")
+      expect (surface.point - (eye + ray * depth)).length() < 1e-6
+      expect trace_ray(scene, surface.point + surface.normal * 1e-5, -ray) != 0.0
+    } else {
+      expect view.surface(i).map(surface => surface.point.z.is_near(-1.0, 1e-6)) != false
+    }
+  }
+}
+
+test "the picture has the sky at the top, the east on the right and the ground below" {
+  view = view_of([block(2.0, 10.0, 9.0, 30.0)], vec3(0.0, 0.0, 8.0), vec3(0.0, 1.0, 8.0), 2, 2)
+  expect view.surface(0) is none
+  wall = view.surface(1) else panic("expected the wall")
+  expect (wall.point - vec3(5.0, 10.0, 13.0)).length() < 1e-9 and wall.normal.y == -1.0
+  ground = view.surface(2) else panic("expected the ground")
+  expect (ground.point - vec3(-8.0, 16.0, 0.0)).length() < 1e-9 and ground.normal == up
+}
+
+test "a closed room has no cracks, even with its edges on pixels' centers" {
+  target = each(vec3(0.0, 1.0, 5.0), vec3(1.0, 1.0, 5.0), vec3(0.0, 0.0, 9.0), vec3(5.0, 5.0, 10.0))
+  view = view_of([block(-5.0, -5.0, 10.0, 10.0)], vec3(0.0, 0.0, 5.0), target, 33, 33)
+  for i in 0..view.pixel_count() {
+    surface = view.surface(i) else panic("pixel {i} is a hole")
+    expect (surface.point - vec3(0.0, 0.0, 5.0)).max_abs_component().is_near(5.0, 1e-9)
+  }
+}
+
+expect Camera.aimed(up, up, 90.0, 1, 1) is none
