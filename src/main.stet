@@ -3,13 +3,18 @@ import cli
 import io
 import system
 import ./balcony { Balcony, Spacing }
+import ./camera { Camera, FieldOfView, Side }
 import ./cascade { MapSize }
+import ./exposure { Exposure }
 import ./geometry { Vector }
 import ./mesh { Mesh }
 import ./obj
+import ./picture
+import ./png
 import ./report
-import ./study { Study }
+import ./study { Finding, Study }
 import ./sun { Sun }
+import ./view { View }
 
 // Shows the shade that a proposed tower adds or removes. Lengths are in meters, and x is east, y is
 // north and z is up.
@@ -17,9 +22,14 @@ data Options {
   before: cli.File,          // the buildings as they are, as an OBJ file
   after: cli.File,           // all of the buildings as they would be
   eye: Place,                // where the viewer is
-  suns: Suns,                // in degrees from north and from the horizon; may be repeated
+  look_at: Place,            // what's in the middle of the picture
+  suns: Suns,                // in degrees from north and from the horizon
+  out: cli.File,             // the folder for the pictures, one for each sun
   balconies: cli.File?,      // a name and three X,Y,Z corners on each line
   spacing: Spacing = 0.1,    // between a balcony's samples
+  width: Side = 1600,        // in pixels
+  height: Side = 1000,       // in pixels
+  fov: FieldOfView = 75.0,   // the picture's width in degrees
   map_size: MapSize = 8192,  // texels along each shadow map's side
 }
 
@@ -27,7 +37,9 @@ Options is cli.Cli {
   before as "BEFORE"
   after as "AFTER"
   eye as "--eye X,Y,Z"
+  look_at as "--look-at X,Y,Z"
   suns as "--sun AZIMUTH,ALTITUDE"
+  out as "-o --out FOLDER"
 }
 
 type Suns = List<Sun> where it.size > 0, "must be given at least once"
@@ -61,22 +73,38 @@ fn read_balconies(file: cli.File) -> List<Balcony> {
   }
 }
 
+fn save_picture(folder: Path, view: View, sun: Sun, pixels: [Exposure]) {
+  file = png.encode(view.camera.width, view.camera.height, picture.paint(view, sun, pixels))
+  name = "sun-{sun.azimuth}-{sun.altitude}.png"
+  {
+    io.make_folders(folder, durable: false)
+    io.save("{folder}/{name}", file, durable: false)
+  } catch e {
+    fail Failure.output_lost(e.unquoted())
+  }
+}
+
 fn run(options: Options) {
+  camera = Camera.aimed(
+    options.eye.point, options.look_at.point, options.fov, options.width, options.height,
+  ) else fail Failure.bad_input("--look-at has to be apart from --eye")
   balconies = if options.balconies is some(file) { read_balconies(file) } else { List<Balcony>() }
   samples = balcony.sample(balconies, options.spacing) catch _ {
     limit = balcony.max_samples.with_commas()
     fail Failure.bad_input("the balconies have over {limit} samples, so raise --spacing")
   }
 
-  site = Study {
-    before: read_mesh(options.before),
-    after: read_mesh(options.after),
-    eye: options.eye.point,
-    samples,
-    map_size: options.map_size,
+  before = read_mesh(options.before)
+  after = read_mesh(options.after)
+  view = View(camera, after)
+  site = Study { before, after, view, samples, map_size: options.map_size }
+  var findings = List<List<Finding>>()
+  for sun in options.suns {
+    outcome = site.under(sun)
+    save_picture(options.out.path(), site.view, sun, outcome.pixels)
+    findings.push(outcome.findings)
   }
 
-  findings = options.suns.map(sun => site.under(sun))
   if options.balconies is none { return }
   io.write_stdout(report.format(balconies, options.suns, findings)) catch e {
     fail Failure.output_lost("the counts are incomplete: {e.unquoted()}")

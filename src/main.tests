@@ -1,5 +1,5 @@
 // These tests run the real main on a simulated machine.
-import server/scenarios { CommandResult, run_command, write_file }
+import server/scenarios { CommandResult, read_file_bytes, run_command, write_file }
 
 // A wall that runs east and west, 4 m high. The work moves it from y = -2 to y = -3, and from the
 // west of x = 1 to the east of x = -1.
@@ -13,7 +13,9 @@ fn with_tool(scene: fn()) {
 }
 
 fn shadow(arguments: Str) -> CommandResult {
-  run_command("--eye 0,5,1.5 --map-size 256 {arguments}")
+  run_command(
+    "--eye 0,5,1.5 --look-at 0,0,0 --width 8 --height 6 --map-size 256 -o out {arguments}"
+  )
 }
 
 fn refusal(message: Str) -> CommandResult {
@@ -67,11 +69,31 @@ test "a bad option is named" with scenarios {
     ("--sun 0,9 --spacing 0", "--spacing"),
     ("--sun 0,9 --map-size 100", "--map-size"),
     ("--sun 0,9 --eye 1,2", "--eye"),
+    ("--sun 0,9 --eye 0,0,0", "--look-at"),
+    ("--sun 0,9 --width 0", "--width"),
+    ("--sun 0,9 --fov 180", "--fov"),
   )
 
   with_tool(() => {
     result = shadow("old new {arguments}")
     expect result.exit_code == 2 and result.stdout == ""
     expect result.stderr.lines()[0].contains(name)
+  })
+}
+
+test "saves a picture for each sun" with scenarios {
+  with_tool(() => {
+    expect shadow("old new --sun 180,45 --sun 0,22.5") == CommandResult {}
+    south = read_file_bytes("out/sun-180-45.png") else panic("expected a picture")
+    north = read_file_bytes("out/sun-0-22.5.png") else panic("expected a picture")
+    expect south.be32(16) == 8 and south.be32(20) == 6 and south != north
+  })
+}
+
+test "a picture that can't be saved fails the run" with scenarios {
+  with_tool(() => {
+    write_file("out", "a file, and not a folder")
+    result = shadow("old new --balconies marks --sun 180,45")
+    expect result.exit_code == 3 and result.stdout == ""
   })
 }

@@ -2,29 +2,43 @@
 import parallel
 import ./balcony { Samples }
 import ./cascade { MapSize }
-import ./exposure { Tally }
-import ./geometry { Vector }
+import ./exposure { Exposure, Tally }
 import ./mesh { Mesh }
 import ./shadow { Maps }
 import ./sun { Sun }
+import ./view { View }
 
-pub data Study { before: Mesh, after: Mesh, eye: Vector, samples: Samples, map_size: MapSize }
+pub data Study { before: Mesh, after: Mesh, view: View, samples: Samples, map_size: MapSize }
 
 // One balcony's counts, and the width in meters of the coarsest texel that they rest on.
 pub data Finding { tally: Tally, texel_width: F64 }
 
-// Returns a finding for each balcony.
-pub fn Study.under(self, sun: Sun) -> List<Finding> {
-  maps = Maps(sun, @eye, @map_size)
-  surfaces = @samples.surfaces
-  exposures = maps.plan(u32(surfaces.size), i => surfaces[i]).compare(@before, @after)
-  tallies = exposure.tally_groups(exposures, @samples.bounds)
-  parallel.filled_by(tallies.size, i => {
-    var texel_width = 0.0
-    for surface in surfaces[@samples.bounds[i]..@samples.bounds[i + 1]] {
-      texel_width = max(texel_width, maps.texel_width_at(surface))
-    }
+// What one sun shows, for each of the view's pixels and for each balcony.
+pub data Outcome { pixels: List<Exposure>, findings: List<Finding> }
 
-    Finding { tally: tallies[i], texel_width }
+pub fn Study.under(self, sun: Sun) -> Outcome {
+  // The pixels and the samples are looked up together, so that each map is drawn once.
+  maps = Maps(sun, @view.camera.frame.origin, @map_size)
+  pixel_count = @view.pixel_count()
+  plan = maps.plan(u32(pixel_count + @samples.surfaces.size), i => {
+    if i < pixel_count { @view.surface(i) } else { @samples.surfaces[i - pixel_count] }
   })
+
+  var exposures = plan.compare(@before, @after)
+  tallies = exposure.tally_groups(exposures[pixel_count..], @samples.bounds)
+  exposures.truncate(pixel_count)
+  findings = parallel.filled_by(tallies.size, i => {
+    Finding { tally: tallies[i], texel_width: @coarsest_texel(maps, i) }
+  })
+
+  Outcome { pixels: exposures, findings }
+}
+
+fn Study.coarsest_texel(self, maps: Maps, balcony: Int) -> F64 {
+  var width = 0.0
+  for surface in @samples.surfaces[@samples.bounds[balcony]..@samples.bounds[balcony + 1]] {
+    width = max(width, maps.texel_width_at(surface))
+  }
+
+  width
 }

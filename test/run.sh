@@ -21,11 +21,12 @@ expect_text() {
 printf 'v 0 -2 0\nv 1 -2 0\nv 0 -2 1\nf 1 2 3\n' > before.obj
 printf 'v -9 -2 0\nv 9 -2 0\nv 0 -2 30\nf 1 2 3\n' > after.obj
 echo 'A-1 0,0,3 2,0,3 2,1,3' > balconies.txt
-set -- --eye 0,9,1.5 --sun 180,45 --balconies balconies.txt
+set -- --eye 0,9,1.5 --look-at 0,0,3 --sun 180,45 --out pictures --balconies balconies.txt
 
 expect_exit 0 "$PROGRAM" before.obj after.obj "$@"
 tr -s ' ' < out > counts
 expect_text counts 'A-1 180,45 200 0 0 200 0'
+test -s pictures/sun-180-45.png
 
 expect_exit 2 "$PROGRAM" before.obj missing.obj "$@"
 expect_text err 'no such file or folder'
