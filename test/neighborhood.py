@@ -1,0 +1,79 @@
+#!/usr/bin/env python3
+"""Runs the built program on a million triangles, and reads its pictures with Python's zlib."""
+import os
+import struct
+import subprocess
+import sys
+import zlib
+from pathlib import Path
+
+MAKER = Path(__file__).resolve().parent.parent / "example" / "neighborhood.py"
+SUNS = ["210,40", "150,42", "240,2"]
+
+
+def run(before, after, out, shift=0):
+    """Returns always lit, always shaded, newly shaded and newly lit, by balcony and sun."""
+    command = [os.environ["PROGRAM"], before, after, "--balconies", "balconies.txt", "--out", out]
+    command += ["--eye", f"35,{shift - 24},9", "--look-at", f"-15,{shift + 6},15"]
+    command += [f"--sun={sun}" for sun in SUNS]
+    lines = subprocess.run(command, check=True, stdout=subprocess.PIPE, text=True).stdout
+    counts = {}
+    for name, sun, samples, *kinds, _ in map(str.split, lines.splitlines()[1:]):
+        counts[name, sun] = list(map(int, kinds))
+        assert sum(counts[name, sun]) == int(samples) == 38 * 14 * (3 if sun == "all" else 1)
+    assert len(counts) == 6 * 4
+    return counts
+
+
+def changed_pixels(path):
+    """Checks the PNG file, and counts its red pixels and its gold ones."""
+    file, at, chunks = Path(path).read_bytes(), 8, {}
+    assert file[:8] == b"\x89PNG\r\n\x1a\n"
+    while at < len(file):
+        size, kind = struct.unpack_from(">I4s", file, at)
+        end = at + 8 + size
+        assert struct.unpack_from(">I", file, end)[0] == zlib.crc32(file[at + 4 : end])
+        chunks[kind], at = file[at + 8 : end], end + 4
+    assert struct.unpack(">II5B", chunks[b"IHDR"]) == (1600, 1000, 8, 2, 0, 0, 0)
+    rows, stride = zlib.decompress(chunks[b"IDAT"]), 1 + 3 * 1600
+    assert len(rows) == 1000 * stride and set(rows[::stride]) == {1}
+
+    reds = golds = 0
+    for start in range(0, len(rows), stride):
+        red = green = blue = 0
+        row = rows[start + 1 : start + stride]
+        for r, g, b in zip(row[0::3], row[1::3], row[2::3]):
+            red, green, blue = (red + r) % 256, (green + g) % 256, (blue + b) % 256
+            reds += red > 2 * green
+            golds += green > 2 * blue
+    return reds, golds
+
+
+def move_north(name, meters):
+    lines = Path(name).read_text().splitlines()
+    for i, words in enumerate(map(str.split, lines)):
+        if words[0] == "v":
+            lines[i] = f"v {words[1]} {float(words[2]) + meters} {words[3]}"
+        elif "," in words[-1] and words[0] != "#":
+            corners = [word.split(",") for word in words[1:]]
+            lines[i] = " ".join(words[:1] + [f"{x},{float(y) + meters},{z}" for x, y, z in corners])
+    Path(name).write_text("\n".join(lines))
+
+
+subprocess.run([sys.executable, MAKER, ".", "18"], check=True)
+
+# In the afternoon the tower takes all of B-502's sun, and C-102 is out of the chawl's shadow.
+counts = run("before.obj", "after.obj", "change")
+lit, _, lost, gained = counts["B-502", "210,40"]
+assert lit == gained == 0 and lost > 200
+lit, _, lost, gained = counts["C-102", "210,40"]
+assert lit == lost == 0 and gained > 200
+assert min(changed_pixels("change/sun-210-40.png")) > 10_000
+
+assert all(kinds[2:] == [0, 0] for kinds in run("after.obj", "after.obj", "same").values())
+assert changed_pixels("same/sun-210-40.png") == (0, 0)
+
+# On a map grid, Mumbai is some 2,100 km north of the origin.
+for name in ["before.obj", "after.obj", "balconies.txt"]:
+    move_north(name, 2_100_000)
+assert run("before.obj", "after.obj", "moved", 2_100_000) == counts
