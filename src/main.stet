@@ -1,6 +1,7 @@
 // The command: it reads the options and files, and writes the results.
 import cli
 import io
+import parallel
 import system
 import ./balcony { Balcony, Spacing }
 import ./camera { Camera, FieldOfView, Side }
@@ -59,8 +60,19 @@ Place is FromText {
 // Why a run stopped, with the message for the user.
 type Failure = bad_input(Text) | output_lost(Text)
 
-fn read_mesh(file: cli.File) -> Mesh {
-  bytes = io.read(file.path()) catch e { fail Failure.bad_input(e.unquoted()) }
+fn read_meshes(before: cli.File, after: cli.File) -> (Mesh, Mesh) {
+  (before_bytes, after_bytes) = (io.read(before.path()), io.read(after.path())) catch e {
+    fail Failure.bad_input(e.unquoted())
+  }
+
+  (before_name, after_name) = ("{before}", "{after}")
+  parallel.both_complete(
+    () => parse_mesh(before_name, before_bytes),
+    () => parse_mesh(after_name, after_bytes),
+  )
+}
+
+fn parse_mesh(file: Str, bytes: [u8]) -> Mesh {
   obj.parse(bytes) catch e {
     fail Failure.bad_input("{file}:{e.line}: {e.problem.message}")
   }
@@ -94,8 +106,7 @@ fn run(options: Options) {
     fail Failure.bad_input("the balconies have over {limit} samples, so raise --spacing")
   }
 
-  before = read_mesh(options.before)
-  after = read_mesh(options.after)
+  (before, after) = read_meshes(options.before, options.after)
   view = View(camera, after)
   site = Study { before, after, view, samples, map_size: options.map_size }
   var findings = List<List<Finding>>()

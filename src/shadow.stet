@@ -78,8 +78,9 @@ inline fn Maps.strip_of(self, level: Level, row: Int) -> Int {
 
 type Lookup { surface: u32, x: i16, y: i16, lit_depth: F32 }
 
-// One map that has lookups. `window` holds all of them.
-type UsedMap { level: Level, window: Window }
+// One map that has lookups. `window` holds all of them, and `reach` is half the map's width in
+// meters.
+type UsedMap { level: Level, window: Window, reach: F64, per_meter: F64 }
 
 pub type Plan {
   maps: Maps,
@@ -115,7 +116,9 @@ pub fn Maps.plan(self, count: u32, surface_at: pure fn(Int) -> Surface?) -> Plan
       window = window.union(windows[level * @strips_per_map() + i])
     }
 
-    if not window.is_empty() { used.push(UsedMap { level, window }) }
+    if window.is_empty() { continue }
+    width = cascade.texel_width(@size, level)
+    used.push(UsedMap { level, window, reach: width * F64(@size / 2), per_meter: 1.0 / width })
   }
 
   Plan { maps: self, surface_count: count, lookups, windows, used }
@@ -153,9 +156,10 @@ fn Plan.sunlit(self, mesh: Mesh) -> List<Bool> {
 
 // Visits each strip that reads a texel in the box. Depth plays no part, and nor does the view.
 inline fn Plan.each_strip_under(self, low: Vector, high: Vector, visit: fn(Int)) {
-  for map in @used {
-    per_meter = 1.0 / cascade.texel_width(@maps.size, map.level)
-    box = map.window.within(on_grid(low, per_meter), on_grid(high, per_meter))
+  distance = max(max(low.x, -high.x), max(low.y, -high.y))
+  for map in reverse @used {
+    if distance > map.reach { break }  // Most triangles are outside all of the finer maps.
+    box = map.window.within(on_grid(low, map.per_meter), on_grid(high, map.per_meter))
     if box.is_empty() { continue }
     for strip in @maps.strip_of(map.level, box.top)..=@maps.strip_of(map.level, box.bottom - 1) {
       if @windows[strip].overlaps(box) { visit(strip) }
