@@ -51,30 +51,27 @@ pub const max_samples = 50_000_000
 pub type TooManySamples {}
 
 // The samples of balcony `i` are `surfaces[bounds[i]..bounds[i + 1]]`.
-pub data Samples { surfaces: List<Surface>, bounds: List<Int> }
+pub type Samples { pub readonly surfaces: List<Surface>, pub readonly bounds: List<Int> }
+  claim @bounds.size > 0 and @bounds[0] == 0 and @bounds[@bounds.size - 1] == @surfaces.size
+  claim every i in 1..@bounds.size { 0 <= @bounds[i - 1] < @bounds[i] <= @surfaces.size }
 
 // Cuts each floor into equal cells, and takes the center of each.
 pub fn sample(balconies: [Balcony], spacing: Spacing) -> Samples {
-  var bounds: List<Int> = [0], total = 0
-  for balcony in balconies {
-    count = i128(cells_in(balcony.along, spacing)) * cells_in(balcony.across, spacing)
-    if total + count > max_samples { fail TooManySamples {} }
-    total += Int(count)
-    bounds.push(total)
-  }
+  claim if succeeds { result.bounds.size == balconies.size + 1 }
 
-  var surfaces = List<Surface>()
-  surfaces.reserve(total)
+  var surfaces = List<Surface>(), bounds: List<Int> = [0]
   for balcony in balconies {
     columns = cells_in(balcony.along, spacing)
     rows = cells_in(balcony.across, spacing)
-    for row in 0..rows {
-      start = balcony.corner + up * clearance + balcony.across * ((F64(row) + 0.5) / F64(rows))
-      for column in 0..columns {
-        point = start + balcony.along * ((F64(column) + 0.5) / F64(columns))
-        surfaces.push(Surface { point, normal: balcony.normal })
-      }
+    if i128(columns) * rows > max_samples - surfaces.size { fail TooManySamples {} }
+    for cell in 0..columns * rows {
+      along = balcony.along * ((F64(cell % columns) + 0.5) / F64(columns))
+      across = balcony.across * ((F64(cell / columns) + 0.5) / F64(rows))
+      point = balcony.corner + along + across + up * clearance
+      surfaces.push(Surface { point, normal: balcony.normal })
     }
+
+    bounds.push(surfaces.size)
   }
 
   Samples { surfaces, bounds }

@@ -60,8 +60,8 @@ pub fn Tally.plus(self, other: Tally) -> Tally {
 
 // Counts each group of samples, where group `i` is `samples[bounds[i]..bounds[i + 1]]`.
 pub fn tally_groups(samples: [Exposure], bounds: [Int]) -> List<Tally> {
-  require bounds.size > 0, bounds[0] == 0, bounds[bounds.size - 1] == samples.size
-  require every i in 1..bounds.size { 0 <= bounds[i - 1] <= bounds[i] <= samples.size }
+  proved require bounds.size > 0, bounds[0] == 0, bounds[bounds.size - 1] == samples.size
+  proved require every i in 1..bounds.size { 0 <= bounds[i - 1] <= bounds[i] <= samples.size }
   claim result.size == bounds.size - 1
   claim every i, tally in result { tally == Tally.of(samples[bounds[i]..bounds[i + 1]]) }
 

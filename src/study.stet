@@ -17,6 +17,25 @@ pub data Finding { tally: Tally, texel_width: F64 }
 pub data Outcome { pixels: List<Exposure>, findings: List<Finding> }
 
 pub fn Study.under(self, sun: Sun) -> Outcome {
+  claim result.pixels.size == @view.pixel_count()
+  claim result.findings.size == @samples.bounds.size - 1
+
+  // A balcony's four counts add up to its number of samples.
+  claim every i, finding in result.findings {
+    finding.tally.total() == @samples.bounds[i + 1] - @samples.bounds[i]
+  }
+
+  // Identical scenes show no change.
+  claim if identical(@before, @after) {
+    every pixel in result.pixels { pixel is :always_lit | :always_shaded }
+  }
+
+  claim if identical(@before, @after) {
+    every finding in result.findings {
+      finding.tally.newly_shaded == 0 and finding.tally.newly_lit == 0
+    }
+  }
+
   // The pixels and the samples are looked up together, so that each map is drawn once.
   maps = Maps(sun, @view.camera.frame.origin, @map_size)
   pixel_count = @view.pixel_count()
