@@ -17,3 +17,18 @@
 5. Putting up a building never gives me sun, and pulling one down never takes it away.
 6. The shade is where the sun would really put it, to within a texel. Light doesn't leak between a
    wall's triangles, and a flat surface doesn't shade itself.
+
+## Other rules
+- A surface that faces away from the sun, or is edge-on to it, is always shaded. So the tower's own
+  dark side isn't red, though the shade that it casts on its own ledges is.
+- Where the view meets no mesh, it shows level ground at the lowest vertex of the scene after, out to
+  20 km. That ground takes shadows and casts none.
+- Every face is opaque from both sides. A face that can't be cut into triangles because it crosses
+  itself is refused, and so is a mesh with no faces, with curved surfaces or with an unknown statement.
+- A sun at or below the horizon is refused. One that's given twice is counted twice.
+- A balcony's floor is a parallelogram that slopes by 45 degrees at most, and its name is unique. It's
+  cut into equal cells, and a sample is 1 cm above the center of each.
+- The `all` row is printed only if there are several suns. Without `--balconies`, nothing is printed.
+- A picture replaces any of the same name in `--out`. The counts are printed once all are saved.
+- Coordinates are within 1e8 m of the origin. To fit in memory, a picture's sides are at most 8,192
+  pixels, and the balconies have at most 50 million samples in all.
