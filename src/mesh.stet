@@ -7,6 +7,11 @@ pub type Triangle = [u32; 3]
 
 pub data Mesh { vertices: List<Vector> = [], triangles: List<Triangle> = [] }
 
+// A triangle's corners, from a mesh's vertices or from a copy of them in another frame.
+pub inline fn corners_of(triangle: Triangle, vertices: [Vector]) -> [Vector; 3] {
+  [vertices[triangle[0]], vertices[triangle[1]], vertices[triangle[2]]]
+}
+
 pub type CrossesItself {}
 
 // Cuts a flat polygon into triangles, and adds them. It may be concave, as an L-shaped roof is,

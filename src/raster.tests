@@ -1,4 +1,3 @@
-import arrays
 import random
 import vectors { vec3 }
 
@@ -27,9 +26,10 @@ fn side(a: Spot, b: Spot, x: Int, y: Int) -> Int {
 }
 
 fn slope_at(x: F64, y: F64) -> Vector { vec3(x, y, 3.0 * x - 2.0 * y + 5.0) }
+fn corner_at(spot: Spot) -> Vector { slope_at(F64(spot.0) / 2.0, F64(spot.1) / 2.0) }
 
 test "covers the centers inside a triangle, and none outside" (a: Spot, b: Spot, c: Spot) {
-  cells = draw([arrays.map([a, b, c], ((x, y)) => slope_at(F64(x) / 2.0, F64(y) / 2.0))])
+  cells = draw([[corner_at(a), corner_at(b), corner_at(c)]])
   for i, depths in cells {
     x = i % window.width() + window.left
     y = i / window.width() + window.top

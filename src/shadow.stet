@@ -3,14 +3,13 @@
 // No map is ever held whole. The points are placed first, which shows what part of each strip of
 // rows will be read. A core then draws just that part, answers its lookups while it's still in the
 // cache, and drops it. The plan depends only on the points, so both scenes use the same texels.
-import arrays
 import parallel
 import vectors { vec3 }
 import ./bins { Bins }
 import ./cascade { Cell, Level, MapSize, Texel, level_count }
 import ./exposure { Exposure }
 import ./geometry { Frame, Vector }
-import ./mesh { Mesh }
+import ./mesh { Mesh, corners_of }
 import ./raster { Span, Window }
 import ./sun { Sun }
 
@@ -139,10 +138,8 @@ pub fn Plan.compare(self, before: Mesh, after: Mesh) -> List<Exposure> {
 fn Plan.sunlit(self, mesh: Mesh) -> List<Bool> {
   points = parallel.map(mesh.vertices, vertex => @maps.frame.local_point(vertex))
   casters = bins.fill<u32>(@windows.size, mesh.triangles.size, (i, edit strips) => {
-    [a, b, c] = mesh.triangles[i]
-    low = points[a].min(points[b]).min(points[c])
-    high = points[a].max(points[b]).max(points[c])
-    @each_strip_under(low, high, strip => strips[strip].push(u32(i)))
+    [a, b, c] = corners_of(mesh.triangles[i], points)
+    @each_strip_under(a.min(b).min(c), a.max(b).max(c), strip => strips[strip].push(u32(i)))
   })
 
   answers = parallel.filled_by(@windows.size, strip => @lit_in_strip(strip, mesh, points, casters))
@@ -185,7 +182,8 @@ simd fn Plan.lit_in_strip(
   stride = window.width() + lanes
   var depths = List.filled(stride * window.height(), F32.infinity())
   casters.each_in(strip, triangle => {
-    corners = arrays.map(mesh.triangles[triangle], vertex => on_grid(points[vertex], per_meter))
+    [a, b, c] = corners_of(mesh.triangles[triangle], points)
+    corners = [on_grid(a, per_meter), on_grid(b, per_meter), on_grid(c, per_meter)]
     raster.each_span(corners, window, span => {
       keep_nearest(edit depths[span.row * stride + span.column..], span)
     })

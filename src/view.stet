@@ -1,10 +1,9 @@
 // Finds the surface that's seen at each pixel. This is done once, and serves for every sun.
-import arrays
 import parallel
 import ./bins
 import ./camera { Camera }
 import ./geometry { Vector, up }
-import ./mesh { Mesh }
+import ./mesh { Mesh, corners_of }
 import ./raster { Window }
 import ./shadow { Surface }
 
@@ -28,7 +27,7 @@ pub fn View.new(camera: Camera, mesh: Mesh) -> View {
   eye = camera.frame.origin
   points = parallel.map(mesh.vertices, vertex => camera.frame.local_point(vertex))
   normals = parallel.filled_by(mesh.triangles.size + 1, face => {
-    [a, b, c] = arrays.map(mesh.triangles.get(face) else return up, i => mesh.vertices[i])
+    [a, b, c] = corners_of(mesh.triangles.get(face) else return up, mesh.vertices)
     normal = (b - a).cross(c - a).normalize_or_zero()
     if normal.dot(eye - a) < 0.0 { -normal } else { normal }
   })
@@ -38,7 +37,7 @@ pub fn View.new(camera: Camera, mesh: Mesh) -> View {
     mesh.triangles.size,
     (face, edit strips) => {
       if normals[face].length_squared() == 0.0 { return }
-      camera.each_piece(arrays.map(mesh.triangles[face], i => points[i]), ([a, b, c]) => {
+      camera.each_piece(corners_of(mesh.triangles[face], points), ([a, b, c]) => {
         box = camera.window().within(a.min(b).min(c), a.max(b).max(c))
         if box.is_empty() { return }
         for strip in box.top / strip_rows..box.bottom.ceil_div(strip_rows) {
@@ -54,7 +53,7 @@ pub fn View.new(camera: Camera, mesh: Mesh) -> View {
     top = first / camera.width
     window = Window { ..camera.window(), top, bottom: top + strip.size / camera.width }
     faces.each_in(top / strip_rows, face => {
-      corners = arrays.map(mesh.triangles[face], i => points[i])
+      corners = corners_of(mesh.triangles[face], points)
       camera.each_piece(corners, piece => draw(piece, face, window, edit strip))
     })
 
