@@ -41,8 +41,8 @@ On four cores, two scenes of a million triangles take 0.3 s and 170 MB, and 0.1 
 sun. With the largest picture and maps, and 49 million samples, they take 6 s and 4.7 GB.
 
 ## What's proved
-- Under each sun, a balcony's four counts add up to its number of samples, and each count is the
-  number of its samples of that kind. Placing the samples and printing the table are only tested.
+- Under each sun, a balcony's four counts add up to its number of samples, so none is lost or counted
+  twice. Placing the samples, matching them with their answers and printing the table are only tested.
 - If the two meshes are identical, no pixel or sample is newly shaded or newly lit.
 - Given a point's place on the sun's grid, the texel that's chosen holds it, and is in the finest map
   that covers it. Working out that place, and drawing and reading the texel, are only tested.
