@@ -27,18 +27,18 @@ spec fn covers(size: Int, level: Level, cell: Cell) -> Bool {
   -reach <= cell.x < reach and -reach <= cell.y < reach
 }
 
+// The texel holds the cell, its map covers the cell, and no finer map does.
+pub spec fn is_finest_for(size: Int, cell: Cell, texel: Texel) -> Bool {
+  texel.x * (1 << texel.level) <= cell.x < (texel.x + 1) * (1 << texel.level)
+    and texel.y * (1 << texel.level) <= cell.y < (texel.y + 1) * (1 << texel.level)
+    and covers(size, texel.level, cell)
+    and every finer in 0..texel.level { not covers(size, finer, cell) }
+}
+
 // Returns the texel that holds the cell, in the finest map that has one.
 pub inline fn locate(size: MapSize, cell: Cell) -> Texel? {
   claim (result is not none) == covers(size, level_count - 1, cell)
-  claim if result is some(texel) {
-    covers(size, texel.level, cell)
-      and every finer in 0..texel.level { not covers(size, finer, cell) }
-  }
-
-  claim if result is some(texel) {
-    texel.x * (1 << texel.level) <= cell.x < (texel.x + 1) * (1 << texel.level)
-      and texel.y * (1 << texel.level) <= cell.y < (texel.y + 1) * (1 << texel.level)
-  }
+  claim if result is some(texel) { is_finest_for(size, cell, texel) }
 
   // A lookup never reads past the edge of its map.
   claim if result is some(texel) {

@@ -39,29 +39,56 @@ pub fn Maps.new(sun: Sun, viewer: Vector, size: MapSize) -> Maps {
 }
 
 // The width in meters of the texels that a surface's answer rests on.
-pub fn Maps.texel_width_at(self, surface: Surface) -> F64 { @probe(surface).texel_width }
+pub fn Maps.texel_width_at(self, surface: Surface) -> F64 {
+  cascade.texel_width(@size, @probe(surface).scale)
+}
 
-inline fn Maps.texel_at(self, local: Vector) -> Texel {
+inline fn Maps.cell_at(self, local: Vector) -> Cell {
   per_meter = F64(@size) / cascade.finest_width
   x = (local.x * per_meter).floor().to_int() else panic("coordinates are finite")
   y = (local.y * per_meter).floor().to_int() else panic("coordinates are finite")
-  cascade.locate(@size, Cell { x, y }) else panic("the coarsest map covers every coordinate")
+  Cell { x, y }
 }
 
-// The texel to read for a surface, and the least depth there that leaves the surface lit.
-type Probe { texel: Texel, lit_depth: F32, texel_width: F64 }
+inline fn Maps.texel_at(self, local: Vector) -> Texel {
+  cascade.locate(@size, @cell_at(local)) else panic("the coarsest map covers every coordinate")
+}
+
+// Where a surface's point is in the sun's frame, once it's lifted for the map at `level`.
+spec fn Maps.lifted(self, surface: Surface, level: Level) -> Vector {
+  height = lift * cascade.texel_width(@size, level)
+  @frame.local_point(surface.point) + @frame.local_direction(surface.normal) * height
+}
+
+// The texel to read for a surface, and the least depth there that leaves the surface lit. `scale`
+// is the level whose texels the lift and the margin were measured in.
+type Probe { texel: Texel, lit_depth: F32, scale: Level }
 
 inline fn Maps.probe(self, surface: Surface) -> Probe {
+  // The lookup uses the finest map that covers it.
+  claim cascade.is_finest_for(@size, @cell_at(@lifted(surface, result.scale)), result.texel)
+
+  // A coarser texel than the lift allows for would let a surface shade itself, and would be
+  // reported as finer than it is.
+  claim result.texel.level <= result.scale
+
+  // The lift is for the point's own map, unless a smaller one had already crossed into this map.
+  claim result.scale == @texel_at(@frame.local_point(surface.point)).level
+    or any finer in 0..result.scale { @texel_at(@lifted(surface, finer)).level == result.scale }
+
   normal = @frame.local_direction(surface.normal)
   point = @frame.local_point(surface.point)
   var level = @texel_at(point).level
   loop {
+    invariant level == @texel_at(point).level
+      or any finer in 0..level { @texel_at(@lifted(surface, finer)).level == level }
+
     texel_width = cascade.texel_width(@size, level)
     lifted = point + normal * (lift * texel_width)
     texel = @texel_at(lifted)
     if texel.level <= level {
       margin = depth_margin * texel_width + relative_depth_margin * lifted.z.abs()
-      return Probe { texel, lit_depth: F32(lifted.z - margin), texel_width }
+      return Probe { texel, lit_depth: F32(lifted.z - margin), scale: level }
     }
 
     level = texel.level  // The lift crossed into a coarser map, which needs a larger one.

@@ -117,3 +117,11 @@ test "no light leaks under a roof at the seams between maps and strips" {
   found = survey(Maps(sun_at(each(0, 45), each(90, 60)), viewer, 64), surfaces, roof, Mesh {})
   expect found.all(sample => sample == :newly_lit)
 }
+
+// Under a sun that's overhead, the finest map ends 8 m east of the viewer, and its texels are 25
+// cm.
+test "a lift that leaves the finest map is made again for the next one" {
+  (x, expected) = each((7.8, 0.25), (7.9, 0.5), (8.1, 0.5))
+  slope = Surface { point: vec3(x, 0.0, 0.0), normal: vec3(0.8, 0.0, 0.6) }
+  expect Maps(sun_at(0, 90), viewer, 64).texel_width_at(slope) == expected
+}
