@@ -102,7 +102,21 @@ inline fn Maps.strip_of(self, level: Level, row: Int) -> Int {
   level * @strips_per_map() + (row + @size / 2) / strip_rows
 }
 
+fn Maps.level_of(self, strip: Int) -> Int { strip / @strips_per_map() }
+
 type Lookup { surface: u32, x: i16, y: i16, lit_depth: F32 }
+
+// Returns the lookup for a numbered surface, and the strip that has to answer it.
+inline fn Maps.lookup_for(self, number: u32, surface: Surface) -> (Int, Lookup) {
+  spec chosen = @probe(surface)
+
+  // The strip is drawn from the chosen map, and the lookup reads the chosen texel there.
+  claim 0 <= result.0 and @level_of(result.0) == chosen.texel.level
+  claim result.1.surface == number and result.1.x == chosen.texel.x and result.1.y == chosen.texel.y
+
+  Probe { texel, lit_depth, .. } = @probe(surface)
+  (@strip_of(texel.level, texel.y), Lookup { surface: number, x: texel.x, y: texel.y, lit_depth })
+}
 
 // One map that has lookups. `window` holds all of them, and `reach` is half the map's width in
 // meters.
@@ -124,9 +138,8 @@ pub fn Maps.plan(self, count: u32, surface_at: pure fn(Int) -> Surface?) -> Plan
   lookups = bins.fill<Lookup>(strip_count, count, (i, edit strips) => {
     surface = surface_at(i) else return
     if surface.normal.dot(@frame.forward) > -edge_on { return }  // It faces away from the sun.
-    Probe { texel, lit_depth, .. } = @probe(surface)
-    lookup = Lookup { surface: u32(i), x: texel.x, y: texel.y, lit_depth }
-    strips[@strip_of(texel.level, texel.y)].push(lookup)
+    (strip, lookup) = @lookup_for(u32(i), surface)
+    strips[strip].push(lookup)
   })
 
   windows = parallel.filled_by(strip_count, strip => {
@@ -205,7 +218,7 @@ simd fn Plan.lit_in_strip(
   casters: Bins<u32>,
 ) -> List<u32> {
   window = @windows[strip]
-  per_meter = 1.0 / cascade.texel_width(@maps.size, strip / @maps.strips_per_map())
+  per_meter = 1.0 / cascade.texel_width(@maps.size, @maps.level_of(strip))
   stride = window.width() + lanes
   var depths = List.filled(stride * window.height(), F32.infinity())
   casters.each_in(strip, triangle => {
