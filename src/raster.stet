@@ -22,13 +22,23 @@ pub fn Window.width(self) -> Size { @right - @left }
 pub fn Window.height(self) -> Size { @bottom - @top }
 pub fn Window.is_empty(self) -> Bool { @left == @right or @top == @bottom }
 
+spec fn Window.has(self, x: Int, y: Int) -> Bool { @left <= x < @right and @top <= y < @bottom }
+
 pub fn Window.overlaps(self, other: Window) -> Bool {
+  claim every x: Int, y: Int {
+    if @has(x, y) and other.has(x, y) { result }
+  }
+
   max(@left, other.left) < min(@right, other.right)
     and max(@top, other.top) < min(@bottom, other.bottom)
 }
 
 // The smallest window that has the cells of both.
 pub inline fn Window.union(self, other: Window) -> Window {
+  claim every x: Int, y: Int {
+    if @has(x, y) or other.has(x, y) { result.has(x, y) }
+  }
+
   if @is_empty() { return other }
   if other.is_empty() { return self }
   Window {

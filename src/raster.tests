@@ -76,3 +76,13 @@ expect window.within(vec3(-99.0, 0.5, 0.0), vec3(2.0, 3.5, 0.0))
   == Window { left: -6, right: 2, top: 1, bottom: 4 }
 
 expect window.within(vec3(0.1, 0.0, 0.0), vec3(0.9, 3.0, 0.0)).is_empty()
+
+test "a box's window has just the cells whose centers are in it" (low: Spot, high: Spot) {
+  box = window.within(corner_at(low), corner_at(high))
+  for y in window.top..window.bottom {
+    for x in window.left..window.right {
+      is_inside = low.0 <= 2 * x < high.0 and low.1 <= 2 * y < high.1
+      expect box.overlaps(Window.cell(i16(x), i16(y))) == is_inside
+    }
+  }
+}

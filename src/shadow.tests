@@ -125,3 +125,46 @@ test "a lift that leaves the finest map is made again for the next one" {
   slope = Surface { point: vec3(x, 0.0, 0.0), normal: vec3(0.8, 0.0, 0.6) }
   expect Maps(sun_at(0, 90), viewer, 64).texel_width_at(slope) == expected
 }
+
+// A point on the ground and a tile above it, both at the center of a texel under an overhead sun.
+// The tile is a fifth of the texel wide, so it shades nothing else. `x` and `y` are the point's
+// place in texels, and the maps are as README.md describes them.
+fn point_and_tile(size: Int, level: Int, x: Int, y: Int) -> (Surface, Block) {
+  texel = 16.0 * F64(1 << level) / F64(size)
+  center = vec3(F64(x) + 0.5, F64(y) + 0.5, 0.0) * texel
+  tile = Block {
+    low: center + vec3(-0.1, -0.1, 3.0) * texel,
+    high: center + vec3(0.1, 0.1, 4.0) * texel,
+  }
+
+  (Surface { point: center, normal: up }, tile)
+}
+
+test "a caster that's only over the outermost texel of a map isn't dropped" {
+  size = each(64, 1024, 16384)
+  (first, last) = (-size / 2, size / 2 - 1)
+  (x, y) = each((first, 0), (last, 0), (0, first), (0, last), (first, first), (last, last))
+  pairs = List.filled_by(24, level => point_and_tile(size, level, x, y))
+  tiles = mesh_of(pairs.map(pair => pair.1))
+  found = survey(Maps(sun_at(0, 90), viewer, size), pairs.map(pair => pair.0), Mesh {}, tiles)
+  expect found == List.filled(24, Exposure.newly_shaded)
+}
+
+test "every texel shows the tile that's over its center, and no other" {
+  level = each(0, 3)
+  var rng = random.new(level), surfaces = List<Surface>(), tiles = List<Block>()
+  var expected = List<Exposure>()
+  for y in -32..32 {
+    for x in -32..32 {
+      is_in_finer_map = level > 0 and -16 <= x < 16 and -16 <= y < 16
+      if is_in_finer_map { continue }
+      (surface, tile) = point_and_tile(64, level, x, y)
+      has_tile = rng.chance(0.5)
+      surfaces.push(surface)
+      if has_tile { tiles.push(tile) }
+      expected.push(if has_tile { :newly_shaded } else { :always_lit })
+    }
+  }
+
+  expect survey(Maps(sun_at(0, 90), viewer, 64), surfaces, Mesh {}, mesh_of(tiles)) == expected
+}
