@@ -15,8 +15,9 @@
 3. Each point is looked up in the finest map that covers it, and no point is left without a map.
 4. A building shades me even if it's behind the viewer, out of the picture or far away.
 5. Putting up a building never gives me sun, and pulling one down never takes it away.
-6. The shade is where the sun would really put it, to within a texel. Light doesn't leak between a
-   wall's triangles, and a flat surface doesn't shade itself.
+6. The shade is where the sun would really put it, to within 1.5 texels as the sun sees it. Along the
+   light, the bound is the same, plus 2 mm of rounding for each kilometer from the viewer. Light
+   doesn't leak between a wall's triangles, and a flat surface doesn't shade itself.
 
 ## Other rules
 - A surface that faces away from the sun, or is edge-on to it, is always shaded. So the tower's own

@@ -17,9 +17,11 @@ before and after, and slate is shaded in both. The counts begin:
     A-102    150,42      532           0            287           245          0       1.6
     A-102    all        1064          59            541           245        219       3.1
 
-`texel-cm` is the coarsest grid that a row rests on. A shadow's edge can be off by two texels as the
-sun sees it, and something thinner than a texel can be missed. For finer counts, put `--eye` near
-the balcony, or raise `--map-size`. `--help` lists the options.
+`texel-cm` is the coarsest grid that a row rests on. **The shade is right to within 1.5 texels as the
+sun sees it.** A low sun stretches that: at 20 degrees, it's 4.4 texels along a level floor. Something
+thinner than a texel can be missed. So can something that all but touches the point: one that's
+within 1.5 texels of it along the light, plus 2 mm of rounding for each kilometer from the viewer.
+For finer counts, put `--eye` near the balcony, or raise `--map-size`. `--help` lists the options.
 
 ## Input
 Lengths are in meters. x is east, y is north and **z is up**, which you may have to choose on export.
@@ -48,7 +50,7 @@ sun. With the largest picture and maps, and 49 million samples, they take 6 s an
   that covers it. Working out that place, and drawing and reading the texel, are only tested.
 
 ## What's only tested
-- Shadows agree with a plain ray tracer to within two texels. Each pixel shows what the tracer finds.
+- Shadows agree with a plain ray tracer to within 1.5 texels. Each pixel shows what the tracer finds.
 - Buildings cast shadows from outside the view, on any side and at any distance.
 - Adding buildings never gives sun, and removing them never takes it.
 - Triangles that meet leave no gap, and a flat surface doesn't shade itself.

@@ -48,6 +48,20 @@ test "identical scenes show no change" with scenarios {
   })
 }
 
+// The wall's shadow is (1 - 0.01) / tan 20° = 2.72 m long at the samples' height, and 1.5 texels of
+// 12.5 cm are 0.548 m along the floor. This case uses 1.4 of them.
+test "a low sun's shadow ends within the bound of where exact rays put it" with scenarios {
+  with_tool(() => {
+    write_file("low", "v -9 0 0\nv 9 0 0\nv 9 0 1\nv -9 0 1\nf 1 2 3 4\n")
+    write_file("far", "v 0 90 0\nv 1 90 0\nv 0 90 1\nf 1 2 3\n")
+    write_file("strip", "a 0,0,0 0,4,0 0.001,4,0")
+    options = "--eye 300,0,2 --sun 180,20 --spacing 0.001 --map-size 8192"
+    row = shadow("far low --balconies strip {options}").stdout.lines()[1].words().list()
+    expect row[2] == "4000" and row[7] == "12.5"
+    expect row[5].to_int() is some(shaded) and (shaded - 2720).abs() <= 548
+  })
+}
+
 test "a bad file is named, with its line" with scenarios {
   with_tool(() => {
     expect shadow("old gone --sun 0,9") == refusal("gone: no such file or folder")

@@ -17,7 +17,8 @@ const strip_rows = 16
 const lanes = 8
 
 // A point is lifted off its surface by this many texels. A texel's center is at most 0.71 from any
-// of its points, so a flat surface can't shade itself at any angle.
+// of its points, so a flat surface can't shade itself at any angle. Together they make the bound of
+// 1.5 texels that README.md gives.
 const lift = 0.75
 
 // A point is shaded only by what's nearer to the sun by this many texels, and this share of the

@@ -1,6 +1,7 @@
 import random { Rng }
 import ./blocks { Block, block, mesh_of, random_blocks, trace_ray }
 import ./geometry { up }
+import ./tracer { Panel, Tracer, jitter, mesh_of_panels, random_panels }
 
 type Azimuth = Int where 0 <= it <= 360
 type Altitude = Int where 1 <= it <= 90
@@ -167,4 +168,104 @@ test "every texel shows the tile that's over its center, and no other" {
   }
 
   expect survey(Maps(sun_at(0, 90), viewer, 64), surfaces, Mesh {}, mesh_of(tiles)) == expected
+}
+
+// Where a scene is: near the origin, on a map grid, or near the largest coordinates.
+table Site   | center: Vector {
+  origin     | vec3(0.0, 0.0, 0.0)
+  map_grid   | vec3(274e3, 2110e3, 14.0)
+  worlds_end | vec3(-8e7, 8e7, -8e7)
+}
+
+// Surfaces that face any way, where a slip is likeliest to show: on the panels, just behind them,
+// and around the edges of their shadows.
+fn awkward_surfaces(edit rng: Rng, tracer: Tracer, panels: [Panel]) -> List<Surface> {
+  List.filled_by(240, i => {
+    panel = panels[rng.below(panels.size)]
+    (inside, end) = (rng.float(), F64(rng.below(2)))
+    if i % 4 == 0 {
+      return Surface {
+        point: panel.at(inside, rng.float()),
+        normal: panel.normal() * (2.0 * end - 1.0),
+      }
+    }
+
+    start = match i % 4 {
+      1 => panel.at(inside, rng.float())
+      2 => panel.at(inside, end)
+      else => panel.at(end, inside)
+    }
+
+    behind = rng.float() * tracer.depth_bound_at(start) * if i % 4 == 1 { 3.0 } else { 30.0 }
+    point = start - tracer.toward_sun * behind + jitter(edit rng) * (3.0 * tracer.texel_at(start))
+    normal = jitter(edit rng).normalize() else up
+    Surface { point, normal: normal * normal.dot(tracer.toward_sun).sign() }
+  })
+}
+
+// Checks a random scene, and returns what the tracer said of each surface.
+fn check_panels(edit rng: Rng, sun: Sun, size: MapSize, site: Site, standoff: F64) -> List<Bool?> {
+  reach = 5.0 * 100.0.pow(rng.float())
+  eye = site.center + jitter(edit rng) * reach + sun.direction() * standoff
+  (maps, tracer) = (Maps(sun, eye, size), Tracer(sun, eye, size))
+  panels = random_panels(edit rng, site.center, reach, 4)
+  surfaces = awkward_surfaces(edit rng, tracer, panels)
+  verdicts = surfaces.map(surface => tracer.is_lit(panels, surface))
+  for i, found in survey(maps, surfaces, mesh_of_panels(panels), mesh_of_panels(panels)) {
+    if verdicts[i] is some(is_lit) { expect (found == :always_lit) == is_lit }
+    point = surfaces[i].point
+    expect tracer.texel_at(point, -1e-3)
+      <= maps.texel_width_at(surfaces[i])
+      <= tracer.texel_at(point)
+  }
+
+  verdicts
+}
+
+// A viewer who's far along the light keeps the fine maps on the scene, but makes its depths large.
+test "every answer is within the bound, at any tilt, place, depth and map size" (
+  seed: u32,
+  azimuth: Azimuth,
+  altitude: Altitude,
+  site: Site,
+) {
+  var rng = random.new(seed)
+  sun = Sun {
+    azimuth: F64(azimuth),
+    altitude: if rng.chance(0.1) { rng.float() + 1e-3 } else { F64(altitude) },
+  }
+
+  standoff = if rng.chance(0.5) { 0.0 } else { 1e7.pow(rng.float()) * (rng.float() - 0.5).sign() }
+  _ = check_panels(edit rng, sun, 64 << rng.below(9), site, standoff)
+}
+
+test "the tracer settles most of the awkward surfaces, both ways" {
+  var rng = random.new(1)
+  verdicts = check_panels(edit rng, sun_at(200, 35), each(64, 16384), :map_grid, each(0.0, 1e6))
+  expect verdicts.count(verdict => verdict == true) >= 40
+  expect verdicts.count(verdict => verdict == false) >= 40
+}
+
+// The texels are 1 mm, and an F32's steps are from 0.03 mm to 1 m at these depths.
+test "far along the light, a slope doesn't shade itself, and an awning shades it" {
+  distance = each(500.0, -3e4, 1e7)
+  sun = sun_at(200, 35)
+  slope = Panel {
+    corner: vec3(-3.0, -3.0, -1.0),
+    along: vec3(6.0, 0.0, 0.5),
+    across: vec3(0.0, 6.0, 1.5),
+  }
+
+  gap = 0.0015 + 2e-6 * distance.abs()
+  awning = Panel { ..slope, corner: slope.corner + sun.direction() * gap }
+  surfaces = List.filled_by(400, i => {
+    Surface {
+      point: slope.at(F64(i % 20 + 1) / 21.0, F64(i / 20 + 1) / 21.0),
+      normal: slope.normal(),
+    }
+  })
+
+  maps = Maps(sun, sun.direction() * distance, 16384)
+  found = survey(maps, surfaces, mesh_of_panels([slope]), mesh_of_panels([slope, awning]))
+  expect found.all(sample => sample == :newly_shaded)
 }
