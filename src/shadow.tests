@@ -1,7 +1,7 @@
 import random { Rng }
 import ./blocks { Block, block, mesh_of, random_blocks, trace_ray }
 import ./geometry { up }
-import ./tracer { Panel, Tracer, jitter, mesh_of_panels, random_panels }
+import ./tracer { Panel, Site, Tracer, jitter, mesh_of_panels, random_panels }
 
 type Azimuth = Int where 0 <= it <= 360
 type Altitude = Int where 1 <= it <= 90
@@ -168,13 +168,6 @@ test "every texel shows the tile that's over its center, and no other" {
   }
 
   expect survey(Maps(sun_at(0, 90), viewer, 64), surfaces, Mesh {}, mesh_of(tiles)) == expected
-}
-
-// Where a scene is: near the origin, on a map grid, or near the largest coordinates.
-table Site   | center: Vector {
-  origin     | vec3(0.0, 0.0, 0.0)
-  map_grid   | vec3(274e3, 2110e3, 14.0)
-  worlds_end | vec3(-8e7, 8e7, -8e7)
 }
 
 // Surfaces that face any way, where a slip is likeliest to show: on the panels, just behind them,

@@ -1,9 +1,12 @@
+import random { Rng }
 import vectors { vec3 }
 import ./balcony
 import ./blocks { Block, block, mesh_of }
 import ./camera { Camera }
-import ./geometry { Vector }
+import ./geometry { Vector, up }
 import ./picture
+import ./shadow { Surface }
+import ./tracer { Panel, Site, Tracer, first_hit, jitter, mesh_of_panels, random_panels }
 
 const noon = Sun { azimuth: 180.0, altitude: 45.0 }
 
@@ -46,4 +49,158 @@ test "a balcony's counts are the same wherever the viewer looks" {
 test "a wall that faces away from the sun isn't blamed on the tower" {
   study = study_of([], [block(-50.0, -105.0, 100.0, 90.0)], vec3(0.0, -9.0, 8.0))
   expect study.under(noon).pixels.all(pixel => pixel == :always_shaded)
+}
+
+const columns = 20
+const rows = 17  // This takes two of the view's strips.
+
+// A random redevelopment among tilted panels. The balconies' floors are in both scenes.
+data Trial {
+  before: List<Panel>,
+  after: List<Panel>,
+  floors: List<Panel>,
+  eye: Vector,
+  target: Vector,
+  fov: F64,
+  sun: Sun,
+  map_size: MapSize,
+}
+
+fn Trial.new(seed: u32, site: Site) -> Trial {
+  var rng = random.new(seed)
+  floors = List.filled_by(3, _ => random_floor(edit rng, site.center))
+  kept = floors + random_panels(edit rng, site.center, 20.0, 2)
+  Trial {
+    before: kept + random_panels(edit rng, site.center, 20.0, 3),
+    after: kept + random_panels(edit rng, site.center, 20.0, 3),
+    floors,
+    eye: site.center + jitter(edit rng) * 30.0,
+    target: site.center + jitter(edit rng) * 5.0,
+    fov: 20.0 + 120.0 * rng.float(),
+    sun: Sun { azimuth: 360.0 * rng.float(), altitude: 1.0 + 89.0 * rng.float() },
+    map_size: 256 << rng.below(5),
+  }
+}
+
+// It's 5.5 by 3.5 m, slopes by up to 44 degrees, and has its corners either way around.
+fn random_floor(edit rng: Rng, center: Vector) -> Panel {
+  (turn, slope) = ((360.0 * rng.float()).to_radians(), (88.0 * rng.float() - 44.0).to_radians())
+  level = vec3(turn.cos(), turn.sin(), 0.0)
+  rising = up.cross(level) * slope.cos() + up * slope.sin()
+  across = rising * if rng.chance(0.5) { 3.5 } else { -3.5 }
+  Panel { corner: center + jitter(edit rng) * 15.0, along: level * 5.5, across }
+}
+
+fn Trial.outcome(self) -> Outcome {
+  lines = List.filled_by(@floors.size, i => {
+    "{i} " + @floors[i].corners()[..3].map(p => "{p.x},{p.y},{p.z}").join(" ")
+  })
+
+  marked = balcony.parse(lines.join("\n")) catch _ { panic("they're valid") }
+  camera = Camera.aimed(@eye, @target, @fov, columns, rows) else panic("they're apart")
+  study = Study {
+    before: mesh_of_panels(@before),
+    after: mesh_of_panels(@after),
+    view: View(camera, mesh_of_panels(@after)),
+    samples: balcony.sample(marked, 1.0) catch _ { panic("they're small") },
+    map_size: @map_size,
+  }
+
+  study.under(@sun)
+}
+
+fn Trial.tracer(self) -> Tracer { Tracer(@sun, @eye, @map_size) }
+
+// The answers that exact rays allow.
+fn Trial.allowed(self, surface: Surface) -> List<Exposure> {
+  (before, after) = (@tracer().is_lit(@before, surface), @tracer().is_lit(@after, surface))
+  Exposure.all.filter(answer => {
+    was_lit = answer is :always_lit | :newly_shaded
+    is_lit = answer is :always_lit | :newly_lit
+    before != (not was_lit) and after != (not is_lit)
+  })
+}
+
+// What a pixel has to show, worked out without the camera.
+fn Trial.seen_at(self, pixel: Int) -> Surface? {
+  forward = (@target - @eye).normalize_or_zero()
+  right = forward.cross(up).normalize_or_zero()
+  pitch = 2.0 * (@fov / 2.0).to_radians().tan() / F64(columns)
+  x = (F64(pixel % columns) + 0.5 - F64(columns) / 2.0) * pitch
+  y = (F64(rows) / 2.0 - F64(pixel / columns) - 0.5) * pitch
+  ray = forward + right * x + right.cross(forward) * y
+  if first_hit(@after, @eye, ray, 0.01) is some(surface) { return surface }
+
+  lowest = try @after.flat_map(panel => copy panel.corners()[..]).min_by(corner => corner.z)
+  to_ground = ray * ((lowest.z - @eye.z) / ray.z)
+  if @eye.z <= lowest.z or ray.z >= 0.0 or to_ground.length() > 20e3 { return none }
+  Surface { point: @eye + to_ground, normal: up }
+}
+
+// At a spacing of 1 m, a floor has 6 by 4 cells.
+fn samples_on(floor: Panel) -> List<Surface> {
+  List.filled_by(24, i => {
+    center = floor.at((F64(i % 6) + 0.5) / 6.0, (F64(i / 6) + 0.5) / 4.0)
+    Surface { point: center + up * 0.01, normal: floor.normal() * floor.normal().z.sign() }
+  })
+}
+
+test "each pixel has the shade that exact rays give what it shows" (seed: u32, site: Site) {
+  trial = Trial(seed, site)
+  pixels = trial.outcome().pixels
+  expect pixels.size == columns * rows
+  for i, found in pixels {
+    if trial.seen_at(i) is some(surface) {
+      expect trial.allowed(surface).has(found)
+    } else {
+      expect found == :always_shaded
+    }
+  }
+}
+
+test "a sloping balcony has the counts that exact rays give" (seed: u32, site: Site) {
+  trial = Trial(seed, site)
+  findings = trial.outcome().findings
+  for i, floor in trial.floors {
+    allowed = samples_on(floor).map(sample => trial.allowed(sample))
+    tally = findings[i].tally
+    expect tally.total() == allowed.size
+    for (kind, count) in [
+      (Exposure.always_lit, tally.always_lit),
+      (Exposure.always_shaded, tally.always_shaded),
+      (Exposure.newly_shaded, tally.newly_shaded),
+      (Exposure.newly_lit, tally.newly_lit),
+    ] {
+      expect allowed.count(kinds => kinds == [kind])
+        <= count
+        <= allowed.count(kinds => kinds.has(kind))
+    }
+  }
+}
+
+test "the trials have pixels and samples of every kind, and leave few in doubt" {
+  var pixels = List<List<Exposure>>(), samples = List<List<Exposure>>()
+  for seed in 0..20 {
+    trial = Trial(u32(seed), :origin)
+    for i in 0..columns * rows {
+      if trial.seen_at(i) is some(surface) { pixels.push(trial.allowed(surface)) }
+    }
+
+    samples.extend(
+      trial.floors.flat_map(floor => samples_on(floor)).map(sample => trial.allowed(sample))
+    )
+  }
+
+  for allowed in [pixels, samples] {
+    expect Exposure.all.all(kind => allowed.count(kinds => kinds == [kind]) >= 20)
+    expect allowed.count(kinds => kinds.size > 1) < allowed.size / 10
+  }
+}
+
+// The floor rises by 30 degrees toward the south, so a southern sun has to be higher than that.
+test "a balcony that slopes away from a low sun is shaded, with nothing in the way" {
+  (altitude, expected) = each((29.0, Tally { always_shaded: 8 }), (31.0, Tally { always_lit: 8 }))
+  marked = balcony.parse("a 0,0,1 4,0,1 4,1.732,0")
+  study = Study { ..study_of([], [], up), samples: balcony.sample(marked, 1.0) }
+  expect study.under(Sun { azimuth: 180.0, altitude }).findings[0].tally == expected
 }

@@ -12,6 +12,13 @@ import ./sun { Sun }
 const bound = 1.5
 const rounding = 2e-6
 
+// Where a scene is: near the origin, on a map grid, or near the largest coordinates.
+pub table Site | center: Vector {
+  origin       | vec3(0.0, 0.0, 0.0)
+  map_grid     | vec3(274e3, 2110e3, 14.0)
+  worlds_end   | vec3(-8e7, 8e7, -8e7)
+}
+
 // A parallelogram.
 pub data Panel { corner: Vector, along: Vector, across: Vector }
 
@@ -41,6 +48,25 @@ pub fn mesh_of_panels(panels: [Panel]) -> Mesh {
   }
 
   mesh
+}
+
+// The first surface that a ray meets, on the side that it comes from. What's less than `near` times
+// `direction` away is passed over.
+pub fn first_hit(panels: [Panel], from: Vector, direction: Vector, near: F64) -> Surface? {
+  var nearest = F64.infinity(), hit: Surface? = none
+  for panel in panels {
+    area = panel.along.cross(panel.across)
+    steps = (panel.corner - from).dot(area) / direction.dot(area)
+    offset = from - panel.corner + direction * steps
+    u = offset.cross(panel.across).dot(area) / area.length_squared()
+    v = panel.along.cross(offset).dot(area) / area.length_squared()
+    if near <= steps < nearest and 0.0 <= u <= 1.0 and 0.0 <= v <= 1.0 {
+      nearest = steps
+      hit = Surface { point: panel.at(u, v), normal: panel.normal() * -direction.dot(area).sign() }
+    }
+  }
+
+  hit
 }
 
 pub type Tracer { pub readonly toward_sun: Vector, level_axis: Vector, viewer: Vector, size: Int }
