@@ -55,6 +55,8 @@ pub type Samples { pub readonly surfaces: List<Surface>, pub readonly bounds: Li
   claim @bounds.size > 0 and @bounds[0] == 0 and @bounds[@bounds.size - 1] == @surfaces.size
   claim every i in 1..@bounds.size { 0 <= @bounds[i - 1] < @bounds[i] <= @surfaces.size }
 
+pub fn Samples.of_balcony(self, i: Int) -> [Surface] { @surfaces[@bounds[i]..@bounds[i + 1]] }
+
 // Cuts each floor into equal cells, and takes the center of each.
 pub fn sample(balconies: [Balcony], spacing: Spacing) -> Samples {
   claim if succeeds { result.bounds.size == balconies.size + 1 }

@@ -41,6 +41,17 @@ test "counts each balcony's samples under each sun" with scenarios {
   })
 }
 
+// Overhead, the long balcony's samples are from 0.5 to 39.5 m from the viewer, which takes four
+// maps. A sun in the south sees them foreshortened, and needs fewer.
+test "texel-cm is the coarsest, whichever sample or sun has it" with scenarios {
+  with_tool(() => {
+    write_file("long", each("a 0,5,0 0,45,0 1,45,0", "a 0,45,0 0,5,0 1,5,0"))
+    suns = "--sun 180,45 --sun 0,90 --sun 180,5"
+    rows = shadow("old new --balconies long --spacing 1 {suns}").stdout.lines()
+    expect rows.map(row => row.words().list()[7]) == ["texel-cm", "25.0", "50.0", "6.3", "50.0"]
+  })
+}
+
 test "identical scenes show no change" with scenarios {
   with_tool(() => {
     rows = shadow("old old --balconies marks --spacing 1 --sun 180,45").stdout.lines()

@@ -1,7 +1,6 @@
 // The table of counts that the command prints.
 import unicode
 import ./balcony { Balcony }
-import ./exposure { Tally }
 import ./study { Finding }
 import ./sun { Sun }
 
@@ -15,15 +14,11 @@ pub fn format(balconies: [Balcony], suns: [Sun], findings: [List<Finding>]) -> T
   ]
 
   for i, balcony in balconies {
-    var all = Finding { tally: Tally {}, texel_width: 0.0 }
-    for k, sun in suns {
-      finding = findings[k][i]
-      rows.push(row(balcony.name, "{sun}", finding))
-      all.tally = all.tally.plus(finding.tally)
-      all.texel_width = max(all.texel_width, finding.texel_width)
+    by_sun = findings.map(of_sun => of_sun[i])
+    for k, sun in suns { rows.push(row(balcony.name, "{sun}", by_sun[k])) }
+    if suns.size > 1 {
+      rows.push(row(balcony.name, "all", Finding.total_of(by_sun)))
     }
-
-    if suns.size > 1 { rows.push(row(balcony.name, "all", all)) }
   }
 
   unicode.format_table(rows, [:left, :left, :right, :right, :right, :right, :right, :right])

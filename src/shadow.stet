@@ -41,6 +41,8 @@ pub fn Maps.new(sun: Sun, viewer: Vector, size: MapSize) -> Maps {
 
 // The width in meters of the texels that a surface's answer rests on.
 pub fn Maps.texel_width_at(self, surface: Surface) -> F64 {
+  claim result > 0.0
+
   cascade.texel_width(@size, @probe(surface).scale)
 }
 

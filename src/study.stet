@@ -4,7 +4,7 @@ import ./balcony { Samples }
 import ./cascade { MapSize }
 import ./exposure { Exposure, Tally }
 import ./mesh { Mesh }
-import ./shadow { Maps }
+import ./shadow { Maps, Surface }
 import ./sun { Sun }
 import ./view { View }
 
@@ -12,6 +12,25 @@ pub data Study { before: Mesh, after: Mesh, view: View, samples: Samples, map_si
 
 // One balcony's counts, and the width in meters of the coarsest texel that they rest on.
 pub data Finding { tally: Tally, texel_width: F64 }
+
+// Adds up what several suns show of one balcony.
+pub fn Finding.total_of(findings: [Finding]) -> Finding {
+  claim result.tally.always_lit == findings.sum(finding => finding.tally.always_lit)
+  claim result.tally.always_shaded == findings.sum(finding => finding.tally.always_shaded)
+  claim result.tally.newly_shaded == findings.sum(finding => finding.tally.newly_shaded)
+  claim result.tally.newly_lit == findings.sum(finding => finding.tally.newly_lit)
+  claim every finding in findings { not (finding.texel_width > result.texel_width) }
+  claim result.texel_width == 0.0
+    or any finding in findings { identical(finding.texel_width, result.texel_width) }
+
+  var all = Finding { tally: Tally {}, texel_width: 0.0 }
+  for finding in findings {
+    all.tally = all.tally.plus(finding.tally)
+    all.texel_width = max(all.texel_width, finding.texel_width)
+  }
+
+  all
+}
 
 // What one sun shows, for each of the view's pixels and for each balcony.
 pub data Outcome { pixels: List<Exposure>, findings: List<Finding> }
@@ -23,6 +42,15 @@ pub fn Study.under(self, sun: Sun) -> Outcome {
   // A balcony's four counts add up to its number of samples.
   claim every i, finding in result.findings {
     finding.tally.total() == @samples.bounds[i + 1] - @samples.bounds[i]
+  }
+
+  // No sample rests on a coarser texel than its balcony reports, and one rests on just that.
+  claim every i, finding in result.findings {
+    is_coarsest(
+      Maps(sun, @view.camera.frame.origin, @map_size),
+      @samples.surfaces[@samples.bounds[i]..@samples.bounds[i + 1]],
+      finding.texel_width,
+    )
   }
 
   // Identical scenes show no change.
@@ -47,15 +75,30 @@ pub fn Study.under(self, sun: Sun) -> Outcome {
   tallies = exposure.tally_groups(exposures[pixel_count..], @samples.bounds)
   exposures.truncate(pixel_count)
   findings = parallel.filled_by(tallies.size, i => {
-    Finding { tally: tallies[i], texel_width: @coarsest_texel(maps, i) }
+    Finding { tally: tallies[i], texel_width: coarsest_texel(maps, @samples.of_balcony(i)) }
   })
 
   Outcome { pixels: exposures, findings }
 }
 
-fn Study.coarsest_texel(self, maps: Maps, balcony: Int) -> F64 {
+spec fn is_coarsest(maps: Maps, surfaces: [Surface], width: F64) -> Bool {
+  (every surface in surfaces { maps.texel_width_at(surface) <= width })
+    and any surface in surfaces { maps.texel_width_at(surface) == width }
+}
+
+fn coarsest_texel(maps: Maps, surfaces: [Surface]) -> F64 {
+  claim surfaces.is_empty() or is_coarsest(maps, surfaces, result)
+
   var width = 0.0
-  for surface in @samples.surfaces[@samples.bounds[balcony]..@samples.bounds[balcony + 1]] {
+  for at, surface in surfaces {
+    invariant width >= 0.0
+    invariant every earlier in surfaces[..at] { maps.texel_width_at(earlier) <= width }
+    invariant if at == 0 {
+      width == 0.0
+    } else {
+      any earlier in surfaces[..at] { maps.texel_width_at(earlier) == width }
+    }
+
     width = max(width, maps.texel_width_at(surface))
   }
 
