@@ -46,3 +46,20 @@ test "a closed room has no cracks, even with its edges on pixels' centers" {
 }
 
 expect Camera.aimed(up, up, 90.0, 1, 1) is none
+
+// The picture's one pixel looks at the spot. The only building is behind the viewer.
+test "the bare ground is at the lowest vertex, and ends 20 km from the viewer" {
+  (distance, is_ground) = each((3.0, true), (900.0, true), (19_990.0, true), (20_010.0, false))
+  cellar = Block { low: vec3(0.0, -50.0, -4.0), high: vec3(9.0, -40.0, 5.0) }
+  spot = vec3(0.6 * distance, 0.8 * distance, -4.0)
+  surface = view_of([cellar], vec3(0.0, 0.0, 30.0), spot, 1, 1).surface(0)
+  expect (surface is not none) == is_ground
+  if surface is some(ground) {
+    expect (ground.point - spot).length() < 1e-6 and ground.normal == up
+  }
+}
+
+test "a viewer who's under the ground doesn't see it" {
+  target = each(vec3(0.0, 9.0, 0.0), vec3(0.0, 9.0, -9.0))
+  expect view_of([block(0.0, -50.0, 9.0, 9.0)], -up, target, 1, 1).surface(0) is none
+}
