@@ -1,4 +1,5 @@
 // These tests run the real main on a simulated machine.
+import vectors { vec3 }
 import server/scenarios { CommandResult, read_file_bytes, run_command, write_file }
 
 // A wall that runs east and west, 4 m high. The work moves it from y = -2 to y = -3, and from the
@@ -112,6 +113,41 @@ test "saves a picture for each sun" with scenarios {
     south = read_file_bytes("out/sun-180-45.png") else panic("expected a picture")
     north = read_file_bytes("out/sun-0-22.5.png") else panic("expected a picture")
     expect south.be32(16) == 8 and south.be32(20) == 6 and south != north
+  })
+}
+
+// The parts are checked in their own tests. This checks that the command gives them the right
+// things.
+test "a picture shows the scene after, under its own sun, as the options ask" with scenarios {
+  camera = Camera.aimed(vec3(0.0, 5.0, 1.5), vec3(0.0, 0.0, 0.0), 100.0, 24, 16)
+    else panic("they're apart")
+  (before, after) = (obj.parse(old_wall), obj.parse(new_wall))
+  site = Study {
+    before,
+    after,
+    view: View(camera, after),
+    samples: balcony.sample([], 1.0),
+    map_size: 256,
+  }
+
+  with_tool(() => {
+    options = "--fov 100 --width 24 --height 16 --sun 180,45 --sun 140,20"
+    expect shadow("old new {options}") == CommandResult {}
+    for sun in [Sun { azimuth: 180.0, altitude: 45.0 }, Sun { azimuth: 140.0, altitude: 20.0 }] {
+      expected = png.encode(24, 16, picture.paint(site.view, sun, site.under(sun).pixels))
+      expect read_file_bytes("out/sun-{sun.azimuth}-{sun.altitude}.png") == expected
+    }
+  })
+}
+
+// The sun sees the world's diagonal side on, so the balcony is as far out in the maps as any can
+// be.
+test "there's a map for a balcony at the far corner of the world" with scenarios {
+  with_tool(() => {
+    write_file("corner", "a 1e8,1e8,1e8 99999999,1e8,1e8 99999999,99999999,1e8")
+    options = "--eye=-1e8,-1e8,-1e8 --sun 225,54.7356 --spacing 1 --map-size {each(64, 16384)}"
+    result = shadow("old new --balconies corner {options}")
+    expect result.stdout.lines()[1].words().list()[2..7] == ["1", "1", "0", "0", "0"]
   })
 }
 

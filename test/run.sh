@@ -25,8 +25,15 @@ set -- --eye 0,9,1.5 --look-at 0,0,3 --sun 180,45 --out pictures --balconies bal
 
 expect_exit 0 "$PROGRAM" before.obj after.obj "$@"
 tr -s ' ' < out > counts
-expect_text counts 'A-1 180,45 200 0 0 200 0'
 test -s pictures/sun-180-45.png
+
+# The default maps have 8,192 texels a side, and this balcony is in the finest, which is 16 m wide.
+expect_text counts 'A-1 180,45 200 0 0 200 0 0.2'
+
+if [ -w /dev/full ]; then
+  expect_exit 3 sh -c '"$@" > /dev/full' sh "$PROGRAM" before.obj after.obj "$@"
+  expect_text err 'the counts are incomplete'
+fi
 
 expect_exit 2 "$PROGRAM" before.obj missing.obj "$@"
 expect_text err 'no such file or folder'

@@ -1,0 +1,26 @@
+#!/bin/sh
+# Runs the built program with the largest picture and maps, and the most samples that it allows.
+set -eu
+
+# Each balcony has 25 million samples. The roof is over the first before, and the second after.
+printf 'a 0,0,0 5,0,0 5,5,0\nb 10,0,0 15,0,0 15,5,0\n' > balconies.txt
+printf 'v -1 -1 3\nv 6 -1 3\nv 6 6 3\nv -1 6 3\nf 1 2 3 4\n' > before.obj
+printf 'v 9 -1 3\nv 16 -1 3\nv 16 6 3\nv 9 6 3\nf 1 2 3 4\n' > after.obj
+set -- before.obj after.obj --eye 7,-5,9 --look-at 9,2,0 --sun 180,85 --out pictures \
+  --balconies balconies.txt --spacing 0.001 --width 8192 --height 8192 --map-size 16384
+
+"$PROGRAM" "$@" > out
+cat > expected <<END
+balcony sun samples always-lit always-shaded newly-shaded newly-lit texel-cm
+a 180,85 25000000 0 0 0 25000000 0.2
+b 180,85 25000000 0 0 25000000 0 0.2
+END
+tr -s ' ' < out | diff expected -
+test -s pictures/sun-180-85.png
+
+# The limit is on all of the balconies together, so one more sample is refused.
+echo 'c 0,9,0 0.001,9,0 0.001,9.001,0' >> balconies.txt
+code=0
+"$PROGRAM" "$@" 2> err || code=$?
+test "$code" = 2
+grep -qF 'over 50,000,000 samples' err
