@@ -34,3 +34,16 @@ test "a floor has as many samples wherever it is" (x: u16) {
 }
 
 expect sample(parse("a -1e8,-1e8,0 1e8,-1e8,0 1e8,1e8,0"), 0.001) fails TooManySamples {}
+
+test "a floor may slope by 45 degrees, and no more" {
+  expect parse("\u{feff}a 0,0,0 1,0,0 1,1,1").map(balcony => balcony.name) == ["a"]
+  expect parse("a 0,0,0 1,0,0 1,1,1.001") fails Error { line: 1, problem: :too_steep }
+}
+
+test "samples are never farther apart than the spacing, or closer than they need be" (
+  millimeters: u16,
+) {
+  if millimeters == 0 { return }
+  text = "a 0,0,0 0.1,0,0 0.1,{F64(millimeters) / 1000.0},0"
+  expect sample(parse(text), 0.1).surfaces.size == Int(millimeters).ceil_div(100)
+}

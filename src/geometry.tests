@@ -1,7 +1,9 @@
 expect parse_point("1,-2.5,3e2") == vec3(1.0, -2.5, 300.0)
 
 test "a point is three numbers in range" {
-  expect parse_point(each("", "1,2", "1,2,3,4", "1,,3", "1,2,nan", "inf,2,3", "1,2e8,3")) is none
+  expect parse_point(
+    each("", "1,2", "1,2,3,4", "1,,3", "1,2,nan", "inf,2,3", "1,2e8,3", "-2e8,2,3")
+  ) is none
 }
 
 test "someone who faces north has east on the right" {

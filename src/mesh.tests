@@ -51,3 +51,10 @@ test "a roof keeps a light well that's joined to its edge by a slit" {
 expect area(face(level([(0, 0), (1, 1), (2, 2), (3, 3)]))) == 0.0
 expect face(level([(0, 0), (4, 4), (4, 0), (0, 2)])) fails CrossesItself {}
 expect face(level([(0, 0), (4, 4), (4, 0), (0, 4)])) fails CrossesItself {}
+
+test "a notch that's only a centimeter wide isn't filled in" {
+  start = each(0..6)
+  steps = [(0, 0), (2, 0), (2, 1), (1, 1), (1, 2), (0, 2)]
+  outline = level(List.filled_by(6, i => steps[(start + i) % 6]))
+  expect area(face(outline.map(corner => corner * 0.01))).is_near(3e-4, 1e-12)
+}
