@@ -86,3 +86,10 @@ test "a box's window has just the cells whose centers are in it" (low: Spot, hig
     }
   }
 }
+
+test "an edge that's all but level crosses its row in the right place" {
+  rise = each(1e-4, 1e-12)
+  cells = draw([[vec3(-9.5, -rise, 1.0), vec3(10.5, rise, 1.0), vec3(-9.5, 4.0, 1.0)]])
+  row = cells[-window.top * window.width()..][..window.width()]
+  expect row.map(depths => depths.size) == [1, 1, 1, 1, 1, 1, 1, 0, 0, 0, 0, 0, 0]
+}

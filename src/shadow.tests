@@ -262,3 +262,10 @@ test "far along the light, a slope doesn't shade itself, and an awning shades it
   found = survey(maps, surfaces, mesh_of_panels([slope]), mesh_of_panels([slope, awning]))
   expect found.all(sample => sample == :newly_shaded)
 }
+
+test "a wall that's edge-on to the sun is shaded on both sides" {
+  (azimuth, normal) = each((180, vec3(1.0, 0.0, 0.0)), (90, vec3(0.0, 1.0, 0.0)))
+  sides = [Surface { point: up, normal }, Surface { point: up, normal: -normal }]
+  expect survey(Maps(sun_at(azimuth, 30), viewer, 64), sides, Mesh {}, Mesh {})
+    == [:always_shaded, :always_shaded]
+}

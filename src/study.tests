@@ -121,14 +121,18 @@ fn Trial.allowed(self, surface: Surface) -> List<Exposure> {
   })
 }
 
-// What a pixel has to show, worked out without the camera.
-fn Trial.seen_at(self, pixel: Int) -> Surface? {
+// The way that a pixel looks, worked out without the camera.
+fn Trial.ray(self, pixel: Int) -> Vector {
   forward = (@target - @eye).normalize_or_zero()
   right = forward.cross(up).normalize_or_zero()
   pitch = 2.0 * (@fov / 2.0).to_radians().tan() / F64(columns)
   x = (F64(pixel % columns) + 0.5 - F64(columns) / 2.0) * pitch
   y = (F64(rows) / 2.0 - F64(pixel / columns) - 0.5) * pitch
-  ray = forward + right * x + right.cross(forward) * y
+  forward + right * x + right.cross(forward) * y
+}
+
+fn Trial.seen_at(self, pixel: Int) -> Surface? {
+  ray = @ray(pixel)
   if first_hit(@after, @eye, ray, 0.01) is some(surface) { return surface }
 
   lowest = try @after.flat_map(panel => copy panel.corners()[..]).min_by(corner => corner.z)
@@ -203,4 +207,27 @@ test "a balcony that slopes away from a low sun is shaded, with nothing in the w
   marked = balcony.parse("a 0,0,1 4,0,1 4,1.732,0")
   study = Study { ..study_of([], [], up), samples: balcony.sample(marked, 1.0) }
   expect study.under(Sun { azimuth: 180.0, altitude }).findings[0].tally == expected
+}
+
+// The sheet passes behind the eye, so its pixels come from corners that the near plane cut.
+test "a vast sheet of ground doesn't shade its own pixels" (seed: u32) {
+  var rng = random.new(seed)
+  reach = 1e8.pow(0.3 + 0.69 * rng.float())
+  along = vec3(reach, 0.0, 0.1 * reach * rng.float())
+  across = vec3(0.0, reach, 0.0)
+  sheet = [Panel { corner: (along + across) * -0.5, along, across }]
+  trial = Trial {
+    ..Trial(seed, :origin),
+    before: sheet,
+    after: sheet,
+    floors: [],
+    eye: up * 1.5,
+    target: jitter(edit rng),
+    sun: Sun { azimuth: 360.0 * rng.float(), altitude: 7.0 + 83.0 * rng.float() },
+    map_size: 16384,
+  }
+
+  for i, found in trial.outcome().pixels {
+    if first_hit(sheet, trial.eye, trial.ray(i), 0.01) is not none { expect found == :always_lit }
+  }
 }
