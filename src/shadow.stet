@@ -241,16 +241,28 @@ simd fn Plan.lit_in_strip(
   lit
 }
 
+spec fn is_no_farther(depths: [F32], earlier: [F32]) -> Bool {
+  depths.size == earlier.size
+    and every i, depth in depths { identical(depth, earlier[i]) or depth < earlier[i] }
+}
+
 // Works on whole vectors, so it needs room after the span, which it leaves as it was.
 inline fn keep_nearest(edit depths: [F32], span: Span) {
   require depths.size >= span.size + lanes
+
+  // Drawing a caster never uncovers what an earlier one shaded.
+  claim is_no_farther(depths, old depths)
 
   start = F32(span.z)
   step = F32(span.step)
   size = F32(span.size)
   var offsets: [F32; lanes] = [0.0, 1.0, 2.0, 3.0, 4.0, 5.0, 6.0, 7.0]
   for at in 0..span.size by lanes {
+    invariant is_no_farther(depths, old depths)
+
     for k in 0..lanes {
+      invariant is_no_farther(depths, old depths)
+
       depth = start + offsets[k] * step
       stored = depths[at + k]
       depths[at + k] = if (offsets[k] < size) & (depth < stored) { depth } else { stored }

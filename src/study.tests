@@ -182,6 +182,21 @@ test "a sloping balcony has the counts that exact rays give" (seed: u32, site: S
   }
 }
 
+// This is exact, even where the bound leaves an answer in doubt.
+test "no pixel or sample gains sun by building, or loses it by demolishing" (
+  seed: u32,
+  site: Site,
+) {
+  trial = Trial(seed, site)
+  both = trial.after + trial.before
+  built = Trial { ..trial, after: both }.outcome()
+  expect not built.pixels.has(:newly_lit)
+  expect built.findings.all(finding => finding.tally.newly_lit == 0)
+  demolished = Trial { ..trial, before: both }.outcome()
+  expect not demolished.pixels.has(:newly_shaded)
+  expect demolished.findings.all(finding => finding.tally.newly_shaded == 0)
+}
+
 test "the trials have pixels and samples of every kind, and leave few in doubt" {
   var pixels = List<List<Exposure>>(), samples = List<List<Exposure>>()
   for seed in 0..20 {
