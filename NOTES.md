@@ -22,6 +22,9 @@
 ## Other rules
 - A surface that faces away from the sun, or is edge-on to it, is always shaded. So the tower's own
   dark side isn't red, though the shade that it casts on its own ledges is.
+- A point is looked up three quarters of a texel off its surface. So within that distance of a map's
+  rim, it may get the `texel-cm` of the next coarser map.
+- What's less than 1 cm in front of the eye isn't shown, but it still casts shadows.
 - Where the view meets no mesh, it shows level ground at the lowest vertex of the scene after, out to
   20 km. That ground takes shadows and casts none.
 - Every face is opaque from both sides. A face that can't be cut into triangles because it crosses

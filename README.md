@@ -18,10 +18,10 @@ before and after, and slate is shaded in both. The counts begin:
     A-102    all        1064          59            541           245        219       3.1
 
 `texel-cm` is the coarsest grid that a row rests on. **The shade is right to within 1.5 texels as the
-sun sees it.** A low sun stretches that: at 20 degrees, it's 4.4 texels along a level floor. Something
-thinner than a texel can be missed. So can something that all but touches the point: one that's
-within 1.5 texels of it along the light, plus 2 mm of rounding for each kilometer from the viewer.
-For finer counts, put `--eye` near the balcony, or raise `--map-size`. `--help` lists the options.
+sun sees it.** A low sun stretches that, to 4.4 texels along a level floor at 20 degrees. Something
+thinner than a texel can be missed, and so can something that all but touches the point: within 1.5
+texels along the light, plus 2 mm of rounding for each kilometer from the viewer. For finer counts,
+put `--eye` near the balcony, or raise `--map-size`. `--help` lists the options.
 
 ## Input
 Lengths are in meters. x is east, y is north and **z is up**, which you may have to choose on export.
@@ -44,16 +44,30 @@ sun. With the largest picture and maps, and 49 million samples, they take 6 s an
 
 ## What's proved
 - Under each sun, a balcony's four counts add up to its number of samples, so none is lost or counted
-  twice. Placing the samples, matching them with their answers and printing the table are only tested.
-- If the two meshes are identical, no pixel or sample is newly shaded or newly lit.
-- Given a point's place on the sun's grid, the texel that's chosen holds it, and is in the finest map
-  that covers it. Working out that place, and drawing and reading the texel, are only tested.
+  twice. Each count in the `all` row is the sum of its suns'. Placing the samples, matching them with
+  their answers and printing the table are only tested.
+- If the two meshes are identical, no pixel or sample is newly shaded or newly lit. Coloring the
+  pixels is only tested.
+- Each lookup reads the texel that holds it, in the finest map that covers it, and is given a strip
+  of that map. A lookup is for a point that's lifted a little off its surface, and its texel is never
+  coarser than the one that the lift was sized for. Working out the point's place on the sun's grid,
+  sorting the lookups into their strips, and drawing and reading a strip are only tested.
+- A balcony's `texel-cm` is the coarsest of its samples', and in the `all` row, of its suns'. Each
+  sample's own width in centimeters is only tested.
+- Drawing part of a triangle into a map never uncovers what was drawn before. That's one step of
+  "building never gives sun", and the whole rule is only tested.
 
 ## What's only tested
-- Shadows agree with a plain ray tracer to within 1.5 texels. Each pixel shows what the tracer finds.
-- Buildings cast shadows from outside the view, on any side and at any distance.
+- The bound of 1.5 texels, against exact rays (src/tracer.tests). The tracer works out its own texel
+  sizes. It judges surfaces at any tilt around shadows' edges, at every map size, at coordinates up
+  to 8e7 m and up to 10,000 km along the light. It also judges whole views and sloping balconies.
+- Each pixel shows what a ray finds there, or else the bare ground, out to 20 km.
+- Buildings cast shadows from outside the view, on any side, from 30 m to 30,000 km away, and at the
+  very rim of a map.
 - Adding buildings never gives sun, and removing them never takes it.
 - Triangles that meet leave no gap, and a flat surface doesn't shade itself.
-- Reading the inputs, cutting faces into triangles, the colors and the PNG files.
+- Reading the inputs, cutting faces into triangles, the four colors and the PNG files.
 
-That every point has a map is tested at the largest coordinates, and checked on every lookup.
+## What's checked as it runs
+That a point has a map is checked on every lookup, and the run would stop if one had none. It's
+tested from one corner of the allowed coordinates to the other.
