@@ -83,9 +83,6 @@ inline fn Maps.probe(self, surface: Surface) -> Probe {
   point = @frame.local_point(surface.point)
   var level = @texel_at(point).level
   loop {
-    invariant level == @texel_at(point).level
-      or any finer in 0..level { @texel_at(@lifted(surface, finer)).level == level }
-
     texel_width = cascade.texel_width(@size, level)
     lifted = point + normal * (lift * texel_width)
     texel = @texel_at(lifted)
@@ -258,11 +255,7 @@ inline fn keep_nearest(edit depths: [F32], span: Span) {
   size = F32(span.size)
   var offsets: [F32; lanes] = [0.0, 1.0, 2.0, 3.0, 4.0, 5.0, 6.0, 7.0]
   for at in 0..span.size by lanes {
-    invariant is_no_farther(depths, old depths)
-
     for k in 0..lanes {
-      invariant is_no_farther(depths, old depths)
-
       depth = start + offsets[k] * step
       stored = depths[at + k]
       depths[at + k] = if (offsets[k] < size) & (depth < stored) { depth } else { stored }

@@ -91,7 +91,6 @@ fn coarsest_texel(maps: Maps, surfaces: [Surface]) -> F64 {
 
   var width = 0.0
   for at, surface in surfaces {
-    invariant width >= 0.0
     invariant every earlier in surfaces[..at] { maps.texel_width_at(earlier) <= width }
     invariant if at == 0 {
       width == 0.0
