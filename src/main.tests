@@ -158,3 +158,14 @@ test "a picture that can't be saved fails the run" with scenarios {
     expect result.exit_code == 3 and result.stdout == ""
   })
 }
+
+// One triangle is on one side of the roof's diagonal, and two are on the other.
+test "no sun gets through a roof where a corner lies on another triangle's edge" with scenarios {
+  with_tool(() => {
+    corners = "v -6.2 -6.2 9\nv 17 -6.2 9\nv 17 17 9\nv -6.2 17 9\nv -0.2 -0.2 9\n"
+    write_file("roof", corners + "f 1 3 4\nf 1 5 2\nf 5 3 2\n")
+    write_file("under", "a -3,-3,0 3,-3,0 3,3,0")
+    result = shadow("roof roof --balconies under --sun 0,90 --eye 0,0,1.5 --map-size 8192")
+    expect result.stdout.lines()[1].words().list()[2..5] == ["3600", "0", "3600"]
+  })
+}
