@@ -246,3 +246,46 @@ test "a vast sheet of ground doesn't shade its own pixels" (seed: u32) {
     if first_hit(sheet, trial.eye, trial.ray(i), 0.01) is not none { expect found == :always_lit }
   }
 }
+
+// A roof at 9 m, in two halves that meet along a line through `center`. Each half is cut into
+// triangles at its own places, so no edge on that line is shared.
+fn seamed_roof(edit rng: Rng, center: Vector, along: Vector) -> Mesh {
+  var roof = Mesh {}
+  for side in [-40.0, 40.0] {
+    apex = u32(roof.vertices.size)
+    roof.vertices.push(center + up * 9.0 + up.cross(along) * side)
+    for i, tenths in [-200 - rng.below(200), rng.below(60) - 30, 200 + rng.below(200)] {
+      roof.vertices.push(center + up * 9.0 + along * (F64(tenths) / 10.0))
+      if i > 0 {
+        roof.triangles.push([apex, apex + u32(i), apex + u32(i + 1)])
+      }
+    }
+  }
+
+  roof
+}
+
+type Step = Int where -3 <= it <= 3
+
+// People choose round numbers, which line a seam up with the grids as random ones never do.
+test "neither the sun nor the eye sees through a seam that's lined up with it" (
+  seed: u32,
+  site: Site,
+  east: Step,
+  north: Step,
+) {
+  if east == 0 and north == 0 { return }
+  var rng = random.new(seed)
+  along = vec3(F64(east), F64(north), 0.0)
+  roof = seamed_roof(edit rng, site.center, along)
+  eye = site.center + up
+  if each(true, false) {
+    plan = Maps(Sun { azimuth: 0.0, altitude: 90.0 }, eye, 64 << rng.below(9))
+      .plan(200, i => Surface { point: site.center + along * (F64(i - 100) / 50.0), normal: up })
+    expect plan.compare(roof, roof).count(sample => sample != :always_shaded) == 0
+  } else {
+    side = 32 + rng.below(2)
+    view = View(Camera.aimed(eye, eye + up, 60.0, side, side) else panic("they're apart"), roof)
+    for i in 0..view.pixel_count() { expect view.surface(i) is not none }
+  }
+}
