@@ -1,5 +1,5 @@
 // A pinhole camera: where a triangle falls in the picture, and which way each pixel looks.
-import vectors { vec3 }
+import vectors { Vec2, vec2, vec3 }
 import ./geometry { Frame, Vector }
 import ./raster { Window }
 
@@ -33,10 +33,15 @@ pub fn Camera.aimed(
 
 pub fn Camera.window(self) -> Window { Window { left: 0, right: @width, top: 0, bottom: @height } }
 
+// Where the line of sight is in the picture, in pixels.
+inline fn Camera.middle(self) -> Vec2<F64> {
+  vec2(F64(@width - 1), F64(@height - 1)) * 0.5 - raster.grid_offset
+}
+
 // The way through a pixel's center, scaled so that it goes 1 m along the line of sight.
 pub inline fn Camera.ray(self, x: Int, y: Int) -> Vector {
-  across = F64(x) - F64(@width - 1) / 2.0
-  down = F64(y) - F64(@height - 1) / 2.0
+  across = F64(x) - @middle().x
+  down = F64(y) - @middle().y
   @frame.world_direction(vec3(across, down, 0.0)) * (1.0 / @focal_length) + @frame.forward
 }
 
@@ -68,7 +73,7 @@ fn cut(kept: Vector, lost: Vector) -> Vector {
 
 inline fn Camera.project(self, local: Vector) -> Vector {
   nearness = 1.0 / local.z
-  x = local.x * nearness * @focal_length + F64(@width - 1) / 2.0
-  y = local.y * nearness * @focal_length + F64(@height - 1) / 2.0
+  x = local.x * nearness * @focal_length + @middle().x
+  y = local.y * nearness * @focal_length + @middle().y
   vec3(x, y, nearness)
 }

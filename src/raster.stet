@@ -3,7 +3,14 @@
 // A corner's x and y are in cells, with each cell's center at whole numbers. Its z is a depth, or
 // anything else that changes linearly across the grid. A center that's exactly on an edge belongs
 // to the triangle on its right or below it, so triangles that meet leave no gap and don't overlap.
+import vectors { Vec2, vec2 }
 import ./geometry { Vector }
+
+// The sun and the camera put their grids' centers this many cells off the round numbers. Triangles
+// that meet without sharing a whole edge round it differently, and a center that's on such a seam
+// can miss both. A plan's round numbers would put whole rows of centers there. x and y are in the
+// golden ratio, so that no seam with a round slope runs along the offset.
+pub const grid_offset: Vec2<F64> = vec2(0.005, 0.00309017)
 
 // No grid is anywhere near this large. The range spares the inner loops their overflow checks.
 pub type Position = Int where -(1 << 30) <= it <= 1 << 30

@@ -16,7 +16,7 @@ import ./sun { Sun }
 const strip_rows = 16
 const lanes = 8
 
-// A point is lifted off its surface by this many texels. A texel's center is at most 0.71 from any
+// A point is lifted off its surface by this many texels. A texel's center is at most 0.72 from any
 // of its points, so a flat surface can't shade itself at any angle. Together they make the bound of
 // 1.5 texels that README.md gives.
 const lift = 0.75
@@ -206,7 +206,8 @@ inline fn Plan.each_strip_under(self, low: Vector, high: Vector, visit: fn(Int))
 
 // The rasterizer has a texel's center at whole numbers, and not its corner.
 inline fn on_grid(local: Vector, per_meter: F64) -> Vector {
-  vec3(local.x * per_meter - 0.5, local.y * per_meter - 0.5, local.z)
+  center = raster.grid_offset + 0.5
+  vec3(local.x * per_meter - center.x, local.y * per_meter - center.y, local.z)
 }
 
 // Draws one strip's nearest depths, and returns the surfaces that they leave lit.

@@ -5,6 +5,7 @@ import ./blocks { Block, block, mesh_of }
 import ./camera { Camera }
 import ./geometry { Vector, up }
 import ./picture
+import ./raster { grid_offset }
 import ./shadow { Surface }
 import ./tracer { Panel, Site, Tracer, first_hit, jitter, mesh_of_panels, random_panels }
 
@@ -126,8 +127,8 @@ fn Trial.ray(self, pixel: Int) -> Vector {
   forward = (@target - @eye).normalize_or_zero()
   right = forward.cross(up).normalize_or_zero()
   pitch = 2.0 * (@fov / 2.0).to_radians().tan() / F64(columns)
-  x = (F64(pixel % columns) + 0.5 - F64(columns) / 2.0) * pitch
-  y = (F64(rows) / 2.0 - F64(pixel / columns) - 0.5) * pitch
+  x = (F64(pixel % columns) + 0.5 + grid_offset.x - F64(columns) / 2.0) * pitch
+  y = (F64(rows) / 2.0 - F64(pixel / columns) - 0.5 - grid_offset.y) * pitch
   forward + right * x + right.cross(forward) * y
 }
 

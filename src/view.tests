@@ -31,14 +31,30 @@ test "the picture has the sky at the top, the east on the right and the ground b
   view = view_of([block(2.0, 10.0, 9.0, 30.0)], vec3(0.0, 0.0, 8.0), vec3(0.0, 1.0, 8.0), 2, 2)
   expect view.surface(0) is none
   wall = view.surface(1) else panic("expected the wall")
-  expect (wall.point - vec3(5.0, 10.0, 13.0)).length() < 1e-9 and wall.normal.y == -1.0
+  offset = vec3(raster.grid_offset.x, 0.0, -raster.grid_offset.y)
+  expect (wall.point - vec3(5.0, 10.0, 13.0) - offset * 10.0).length() < 1e-9
+    and wall.normal.y == -1.0
   ground = view.surface(2) else panic("expected the ground")
-  expect (ground.point - vec3(-8.0, 16.0, 0.0)).length() < 1e-9 and ground.normal == up
+  ray = vec3(-0.5, 1.0, -0.5) + offset
+  expect (ground.point - (up - ray / ray.z) * 8.0).length() < 1e-9 and ground.normal == up
+}
+
+// What to look at, so that the center of a square picture's middle pixel is on the spot.
+fn target_for(eye: Vector, spot: Vector, side: Int) -> Vector {
+  var target = spot
+  for _ in 0..9 {
+    ray = view_of([], eye, target, side, side).camera.ray(side / 2, side / 2).normalize_or_zero()
+    target += spot - eye - ray * (spot - eye).length()
+  }
+
+  target
 }
 
 test "a closed room has no cracks, even with its edges on pixels' centers" {
   target = each(vec3(0.0, 1.0, 5.0), vec3(1.0, 1.0, 5.0), vec3(0.0, 0.0, 9.0), vec3(5.0, 5.0, 10.0))
-  view = view_of([block(-5.0, -5.0, 10.0, 10.0)], vec3(0.0, 0.0, 5.0), target, 33, 33)
+  eye = vec3(0.0, 0.0, 5.0)
+  aim = each(target, target_for(eye, target, 33))
+  view = view_of([block(-5.0, -5.0, 10.0, 10.0)], eye, aim, 33, 33)
   for i in 0..view.pixel_count() {
     surface = view.surface(i) else panic("pixel {i} is a hole")
     expect (surface.point - vec3(0.0, 0.0, 5.0)).max_abs_component().is_near(5.0, 1e-9)
@@ -52,7 +68,8 @@ test "the bare ground is at the lowest vertex, and ends 20 km from the viewer" {
   (distance, is_ground) = each((3.0, true), (900.0, true), (19_990.0, true), (20_010.0, false))
   cellar = Block { low: vec3(0.0, -50.0, -4.0), high: vec3(9.0, -40.0, 5.0) }
   spot = vec3(0.6 * distance, 0.8 * distance, -4.0)
-  surface = view_of([cellar], vec3(0.0, 0.0, 30.0), spot, 1, 1).surface(0)
+  eye = vec3(0.0, 0.0, 30.0)
+  surface = view_of([cellar], eye, target_for(eye, spot, 1), 1, 1).surface(0)
   expect (surface is not none) == is_ground
   if surface is some(ground) {
     expect (ground.point - spot).length() < 1e-6 and ground.normal == up
