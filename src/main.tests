@@ -169,3 +169,14 @@ test "no sun gets through a roof where a corner lies on another triangle's edge"
     expect result.stdout.lines()[1].words().list()[2..5] == ["3600", "0", "3600"]
   })
 }
+
+test "a warped roof that's listed from another corner shows no change" with scenarios {
+  with_tool(() => {
+    corners = "v 0 0 5\nv 6 0 6\nv 6 6 5\nv 0 6 6\n"
+    write_file("first", corners + "f 1 2 3 4\n")
+    write_file("second", corners + "f 2 3 4 1\n")
+    write_file("yard", "a -5,0,0 40,0,0 40,60,0")
+    result = shadow("first second --balconies yard --spacing 1 --sun 200,8")
+    expect result.stdout.lines()[1].words().list()[5..7] == ["0", "0"]
+  })
+}
