@@ -1,3 +1,4 @@
+import random
 import vectors { vec3 }
 
 fn face(points: [Vector]) -> Mesh {
@@ -57,4 +58,32 @@ test "a notch that's only a centimeter wide isn't filled in" {
   steps = [(0, 0), (2, 0), (2, 1), (1, 1), (1, 2), (0, 2)]
   outline = level(List.filled_by(6, i => steps[(start + i) % 6]))
   expect area(face(outline.map(corner => corner * 0.01))).is_near(3e-4, 1e-12)
+}
+
+// The triangles' corners, without regard to their order or their numbers.
+fn shapes(mesh: Mesh) -> List<List<(F64, F64, F64)>> {
+  mesh.triangles
+    .map(triangle => corners_of(triangle, mesh.vertices).map(p => (p.x, p.y, p.z)).sorted())
+    .sorted()
+}
+
+// The outline winds once around the origin, and may have a slit from its westernmost corner.
+test "a face is cut the same way from any corner, and either way around" (
+  seed: u32,
+  has_slit: Bool,
+) {
+  var rng = random.new(seed)
+  size = 4 + rng.below(6)
+  var points = List.filled_by(size, i => {
+    angle = (360.0 * F64(i) / F64(size)).to_radians()
+    reach = if i == 0 { 9.0 } else { 4.0 + 4.0 * rng.float() }
+    vec3(-reach * angle.cos(), reach * angle.sin(), rng.float())
+  })
+
+  if has_slit { points.extend([points[0], Vec3.zero()]) }
+  for start in 0..points.size {
+    relisted = points[start..] + points[..start]
+    expect shapes(face(relisted)) == shapes(face(points))
+    expect shapes(face(relisted.reversed())) == shapes(face(points))
+  }
 }
