@@ -25,7 +25,7 @@ pub fn Mesh.add_face(edit self, corners: [u32]) {
   }
 
   // A face that has no area can't be seen or cast a shadow.
-  var outline = flatten(@vertices, corners) else return
+  var outline = flatten(@vertices, in_standard_order(@vertices, corners)) else return
   var at = 0, misses = 0
   while outline.size >= 3 {
     if misses == outline.size { fail CrossesItself {} }
@@ -42,6 +42,39 @@ pub fn Mesh.add_face(edit self, corners: [u32]) {
       misses += 1
     }
   }
+}
+
+// One way to go around a face, from the corner at `start`, with a `step` of 1 or -1.
+type Walk { start: Int, step: Int }
+
+inline fn Walk.vertex(self, corners: [u32], i: Int) -> u32 {
+  corners[wrap(@start + @step * i, corners.size)]
+}
+
+// Brings back a position that's less than one lap outside 0..size, without a slow division.
+inline fn wrap(at: Int, size: Size) -> Int {
+  if at < 0 { at + size } else if at >= size { at - size } else { at }
+}
+
+inline fn sort_key(point: Vector) -> (F64, F64, F64) { (point.x, point.y, point.z) }
+
+// Lists the corners by the walk whose points sort first. A face that isn't quite flat gets its
+// shape from where it's cut, so that mustn't depend on how a file happens to list it.
+fn in_standard_order(vertices: [Vector], corners: [u32]) -> List<u32> {
+  var first = Walk { start: 0, step: 1 }
+  for start, vertex in corners {
+    if sort_key(vertices[vertex]) > sort_key(vertices[corners[first.start]]) { continue }
+    for walk in [Walk { start, step: 1 }, Walk { start, step: -1 }] {
+      if walk == first { continue }
+      for i in 0..corners.size {
+        (p, q) = (vertices[walk.vertex(corners, i)], vertices[first.vertex(corners, i)])
+        if sort_key(p) < sort_key(q) { first = walk }
+        if p != q { break }
+      }
+    }
+  }
+
+  List.filled_by(corners.size, i => first.vertex(corners, i))
 }
 
 type Corner { vertex: u32, point: Vec2<F64> }
