@@ -2,6 +2,7 @@
 """Gives the built program single faces of 16,000 corners, which should take about a second each."""
 import os
 import subprocess
+from math import cos, sin
 from pathlib import Path
 
 STEPS = range(8000)
@@ -20,4 +21,16 @@ def check(name, outline):
     subprocess.run([os.environ["PROGRAM"], name, name, *options.split()], check=True, timeout=30)
 
 
+def coil(radius, growth, angle):
+    polar = [(radius + growth * i, angle * i) for i in STEPS]
+    return [(r * cos(a), r * sin(a)) for r, a in polar]
+
+
+# These can only be cut at their ends.
+check("spiral", coil(9, 0.1, 0.5) + coil(9.1, 0.1, 0.5)[::-1])
+check("wave", band([(2 * i, 5 * sin(0.3 * i)) for i in STEPS]))
 check("zigzag", band([(i / 2, i % 2 / 2) for i in STEPS]))
+
+# These can be cut in many places at once.
+check("ring", coil(500, 0, 0.00078) + coil(499, 0, 0.00078)[::-1])
+check("comb", [(8000, -1), (0, -1)] + [(i + side, i % 2 * 5) for i in STEPS for side in (0, 1)])
