@@ -26,22 +26,35 @@ pub fn Mesh.add_face(edit self, corners: [u32]) {
 
   // A face that has no area can't be seen or cast a shadow.
   var outline = flatten(@vertices, in_standard_order(@vertices, corners)) else return
-  var at = 0, misses = 0
   while outline.size >= 3 {
-    if misses == outline.size { fail CrossesItself {} }
-    at %= outline.size
-    a = outline[(at + outline.size - 1) % outline.size]
-    b = outline[at]
-    c = outline[(at + 1) % outline.size]
-    if is_ear(outline, a.point, b.point, c.point) {
+    if not @cut_ears(edit outline) { fail CrossesItself {} }
+  }
+}
+
+// Cuts off the corners that it can, and says whether there were any. A corner is only tried again
+// once a neighbor is gone, since a thin strip has so few ears that it takes a lap for each.
+fn Mesh.cut_ears(edit self, edit outline: List<Corner>) -> Bool {
+  size_before = outline.size
+  for edit corner in outline { corner.is_tried = false }
+  var at = 0, misses = 0
+  while outline.size >= 3 and misses < outline.size {
+    (previous, next) = (wrap(at - 1, outline.size), wrap(at + 1, outline.size))
+    (a, b, c) = (outline[previous], outline[at], outline[next])
+    if not b.is_tried and is_ear(outline, a.point, b.point, c.point) {
       @triangles.push([a.vertex, b.vertex, c.vertex])
+      outline[previous].is_tried = false
+      outline[next].is_tried = false
       _ = outline.remove(at)
+      at = wrap(at, outline.size)
       misses = 0
     } else {
-      at += 1
+      outline[at].is_tried = true
+      at = next
       misses += 1
     }
   }
+
+  outline.size < size_before
 }
 
 // One way to go around a face, from the corner at `start`, with a `step` of 1 or -1.
@@ -77,7 +90,7 @@ fn in_standard_order(vertices: [Vector], corners: [u32]) -> List<u32> {
   List.filled_by(corners.size, i => first.vertex(corners, i))
 }
 
-type Corner { vertex: u32, point: Vec2<F64> }
+type Corner { vertex: u32, point: Vec2<F64>, is_tried: Bool = false }
 
 // Drops the axis that the face is most square to, so that its corners run counterclockwise.
 // Returns none if they're all in a line.
