@@ -87,3 +87,14 @@ test "a face is cut the same way from any corner, and either way around" (
     expect shapes(face(relisted.reversed())) == shapes(face(points))
   }
 }
+
+test "a face whose corners were in a line before they were rounded isn't refused" {
+  points = [(0.0, 0.0), (1.985724, 0.668169), (2.185123, 0.735265), (7.375838, 2.481871)]
+  expect area(face(points.map(((x, y)) => vec3(x, y, 7.0)))) < 1e-5
+}
+
+test "two roofs that are joined by a bent slit aren't refused" {
+  west = [(1, 1), (1, 3), (-1, 3), (1, 1)]
+  east = [(3, 1), (5, 3), (3, 3), (3, 1)]
+  expect area(face(level([(-2, -2)]) + level(east) + level([(-2, -2)]) + level(west))) == 4.0
+}
