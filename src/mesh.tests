@@ -1,5 +1,7 @@
 import random
 import vectors { vec3 }
+import ./geometry { Frame }
+import ./tracer { Site, jitter }
 
 fn face(points: [Vector]) -> Mesh {
   var mesh = Mesh { vertices: copy points }
@@ -97,4 +99,62 @@ test "two roofs that are joined by a bent slit aren't refused" {
   west = [(1, 1), (1, 3), (-1, 3), (1, 1)]
   east = [(3, 1), (5, 3), (3, 3), (3, 1)]
   expect area(face(level([(-2, -2)]) + level(east) + level([(-2, -2)]) + level(west))) == 4.0
+}
+
+// A floor plan that grows a square meter at a time, from any edge. Where its wings meet they aren't
+// joined, so it has slits, wells and corners on other edges. Returns its outline and its area.
+fn random_plan(edit rng: random.Rng) -> (List<Vector>, Int) {
+  var outline: List<(Int, Int)> = [(0, 0), (1, 0), (1, 1), (0, 1)], cells = Set.of([(0, 0)])
+  for _ in 0..rng.below(80) {
+    at = rng.below(outline.size)
+    (a, b) = (outline[at], outline[(at + 1) % outline.size])
+    (x, y) = (b.1 - a.1, a.0 - b.0)
+    cell = (min(a.0, b.0 + x), min(a.1, b.1 + y))
+    if cells.has(cell) { continue }
+    cells.add(cell)
+    outline.insert(at + 1, (b.0 + x, b.1 + y))
+    outline.insert(at + 1, (a.0 + x, a.1 + y))
+  }
+
+  // Most of the corners that are partway along a straight edge are left out.
+  points = level(outline)
+  var kept = List<Vector>()
+  for i, point in points {
+    neighbors = points[(i + 1) % points.size] + points[(i + points.size - 1) % points.size]
+    if neighbors != point * 2.0 or rng.chance(0.2) { kept.push(point) }
+  }
+
+  (kept, cells.size)
+}
+
+type Places = Int where 3 <= it <= 9
+
+test "a plan that touches itself is covered, however it's turned and rounded" (
+  seed: u32,
+  places: Places,
+  site: Site,
+) {
+  var rng = random.new(seed)
+  per_meter = F64(10.pow(places))
+  for _ in 0..20 {
+    (plan, size) = random_plan(edit rng)
+    frame = Frame.looking(site.center, jitter(edit rng).normalize_or_zero())
+    turned = plan.map(point => frame.origin + frame.world_direction(point))
+    rounded = turned.map(point => (point * per_meter).map(F64.round) / per_meter)
+    expect area(face(plan)) == F64(size)
+
+    // Each edge has moved by less than one in the last place, and the plan is under 4 m around for
+    // each of its cells.
+    expect (area(face(rounded)) - F64(size)).abs() < 4.0 * F64(size) * (1.0 / per_meter + 3e-8)
+  }
+}
+
+test "a figure of eight is refused, however finely it's drawn" {
+  (size, width) = (each(7, 50, 2001), each(0.05, 1.0, 30.0))
+  points = List.filled_by(size, i => {
+    angle = (360.0 * F64(i) / F64(size)).to_radians()
+    vec3(angle.cos(), (2.0 * angle).sin(), 0.0) * width
+  })
+
+  expect face(points) fails CrossesItself {}
 }
