@@ -14,6 +14,10 @@ pub inline fn corners_of(triangle: Triangle, vertices: [Vector]) -> [Vector; 3] 
 
 pub type CrossesItself {}
 
+// In meters. Edges that were drawn to touch may cross by this much once a file has rounded them, to
+// a centimeter at worst. Each is only used on what the one before it couldn't cut.
+const slacks = [1e-7, 1e-6, 1e-5, 1e-4, 1e-3, 2e-3, 5e-3, 1e-2, 2e-2]
+
 // Cuts a flat polygon into triangles, and adds them. It may be concave, as an L-shaped roof is,
 // where a fan of triangles would shade the courtyard too.
 pub fn Mesh.add_face(edit self, corners: [u32]) {
@@ -26,26 +30,32 @@ pub fn Mesh.add_face(edit self, corners: [u32]) {
 
   // A face that has no area can't be seen or cast a shadow.
   var outline = flatten(@vertices, in_standard_order(@vertices, corners)) else return
-  while outline.size >= 3 {
-    if not @cut_ears(edit outline) { fail CrossesItself {} }
+  for slack in slacks {
+    while @cut_ears(edit outline, slack) {
+      if outline.size < 3 { return }
+    }
   }
+
+  fail CrossesItself {}
 }
 
 // Cuts off the corners that it can, and says whether there were any. A corner is only tried again
 // once a neighbor is gone, since a thin strip has so few ears that it takes a lap for each.
-fn Mesh.cut_ears(edit self, edit outline: List<Corner>) -> Bool {
+fn Mesh.cut_ears(edit self, edit outline: List<Corner>, slack: F64) -> Bool {
   size_before = outline.size
   for edit corner in outline { corner.is_tried = false }
   var at = 0, misses = 0
   while outline.size >= 3 and misses < outline.size {
     (previous, next) = (wrap(at - 1, outline.size), wrap(at + 1, outline.size))
     (a, b, c) = (outline[previous], outline[at], outline[next])
-    if not b.is_tried and is_ear(outline, a.point, b.point, c.point) {
+    if not b.is_tried and is_ear(outline, a.point, b.point, c.point, slack) {
       @triangles.push([a.vertex, b.vertex, c.vertex])
       outline[previous].is_tried = false
       outline[next].is_tried = false
       _ = outline.remove(at)
-      at = wrap(at, outline.size)
+
+      // This skips a corner, since a fan of slivers from one point could fill in a whole curve.
+      at = wrap(at + 1, outline.size)
       misses = 0
     } else {
       outline[at].is_tried = true
@@ -113,19 +123,35 @@ fn flatten(vertices: [Vector], corners: [u32]) -> List<Corner>? {
   })
 }
 
-// In square meters. Corners that were drawn in a line are seldom exactly in one after rounding.
-const negligible_area = 1e-7
+// How far `p` is to the left of the line from `a` to `b`, times the distance between those two.
+fn turn(a: Vec2<F64>, b: Vec2<F64>, p: Vec2<F64>) -> F64 { (b - a).cross(p - a) }
 
-fn turn(a: Vec2<F64>, b: Vec2<F64>, c: Vec2<F64>) -> F64 { (b - a).cross(c - a) }
+// Whether the corner `b` can be cut off, which takes a triangle that's inside the outline, or is no
+// thicker than the slack.
+fn is_ear(outline: [Corner], a: Vec2<F64>, b: Vec2<F64>, c: Vec2<F64>, slack: F64) -> Bool {
+  (ab, bc, ca) = ((b - a).length(), (c - b).length(), (a - c).length())
+  if turn(a, b, c).abs() <= slack * max(ab, max(bc, ca)) { return true }
+  if turn(a, b, c) < 0.0 { return false }
 
-// Whether the corner `b` can be cut off, which takes a triangle that's wholly inside the outline.
-fn is_ear(outline: [Corner], a: Vec2<F64>, b: Vec2<F64>, c: Vec2<F64>) -> Bool {
-  if turn(a, b, c).abs() <= negligible_area { return true }
-  turn(a, b, c) > 0.0 and not outline.any(corner => {
-    p = corner.point
-    p != a
-      and p != b
-      and p != c
-      and min(turn(a, b, p), min(turn(b, c, p), turn(c, a, p))) >= -negligible_area
-  })
+  center = (a + b + c) / 3.0
+  var windings = 0
+  for i, corner in outline {
+    (p, q) = (corner.point, outline[wrap(i + 1, outline.size)].point)
+    is_clear = max(turn(c, a, p), turn(c, a, q)) <= slack * ca
+      or max(turn(a, b, p), turn(a, b, q)) <= slack * ab
+      or max(turn(b, c, p), turn(b, c, q)) <= slack * bc
+      or not splits(p, q, [a, b, c], slack)
+    if not is_clear { return false }
+    if p.y <= center.y < q.y and turn(p, q, center) > 0.0 { windings += 1 }
+    if q.y <= center.y < p.y and turn(p, q, center) < 0.0 { windings -= 1 }
+  }
+
+  // No edge enters the triangle, but where a slit bends, all of it may be outside.
+  windings > 0
+}
+
+// Whether the line through `p` and `q` has some of the points on each side, by more than the slack.
+fn splits(p: Vec2<F64>, q: Vec2<F64>, points: [Vec2<F64>], slack: F64) -> Bool {
+  limit = slack * (q - p).length()
+  points.any(point => turn(p, q, point) > limit) and points.any(point => turn(p, q, point) < -limit)
 }

@@ -127,7 +127,7 @@ fn random_plan(edit rng: random.Rng) -> (List<Vector>, Int) {
   (kept, cells.size)
 }
 
-type Places = Int where 3 <= it <= 9
+type Places = Int where 2 <= it <= 9
 
 test "a plan that touches itself is covered, however it's turned and rounded" (
   seed: u32,
