@@ -180,3 +180,13 @@ test "a warped roof that's listed from another corner shows no change" with scen
     expect result.stdout.lines()[1].words().list()[5..7] == ["0", "0"]
   })
 }
+
+test "a tower or a balcony isn't lost when its lines end with CR alone" with scenarios {
+  with_tool(() => {
+    write_file("both", old_wall + "o tower\rv -9 38 0\rv 9 38 0\rv 0 38 30\rf -1 -2 -3\r")
+    write_file("list", "# Wing A\rback 0,40,0 1,40,0 1,41,0\r")
+    result = shadow("old both --balconies {each("marks", "list")} --spacing 1 --sun 180,45")
+    expect result.stdout.words().list().last_items(8)[..7]
+      == ["back", "180,45", "1", "0", "0", "1", "0"]
+  })
+}
