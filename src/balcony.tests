@@ -1,3 +1,4 @@
+import random
 import vectors { vec3 }
 
 test "reads corners that run either way around" {
@@ -46,4 +47,14 @@ test "samples are never farther apart than the spacing, or closer than they need
   if millimeters == 0 { return }
   text = "a 0,0,0 0.1,0,0 0.1,{F64(millimeters) / 1000.0},0"
   expect sample(parse(text), 0.1).surfaces.size == Int(millimeters).ceil_div(100)
+}
+
+test "every line is read and counted, however each one ends" (seed: u32) {
+  var rng = random.new(seed), text = ""
+  for line in ["# Wing A", "a 0,0,3 2,0,3 2,1,3 # first", " ", "b 0,0,6 2,0,6 2,1,6"] {
+    text.add(line + ["\n", "\r\n", "\r"][rng.below(3)])
+  }
+
+  expect parse(text).map(balcony => balcony.name) == ["a", "b"]
+  expect parse(text + "c") fails Error { line: 5, problem: :bad_line }
 }

@@ -1,3 +1,5 @@
+import random
+
 const three_vertices = "v 0 0 0\nv 1 0 0\nv 0 1 2.5\n"
 
 test "reads what modeling programs write" {
@@ -42,3 +44,13 @@ expect parse("v 0 0 0\nv 4 4 0\nv 4 0 0\nv 0 4 0\nf 1 2 3 4") fails Error {
 }
 
 expect parse("") fails Error { line: 1, problem: :no_faces }
+
+test "every line is read and counted, however each one ends" (seed: u32) {
+  var rng = random.new(seed), text = ""
+  lines = [
+    "# A wall", "v 0 0 0", "o wall", "v 1 0 0 # east", " ", "v 0 1 2", "f 1 2 \\", "3", "s off",
+  ]
+  for line in lines { text.add(line + ["\n", "\r\n", "\r"][rng.below(3)]) }
+  expect parse(text) == parse(lines.join("\n"))
+  expect parse(text + "v") fails Error { line: 10, problem: :bad_vertex }
+}
