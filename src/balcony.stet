@@ -1,5 +1,6 @@
 // The marked balconies, and the points on their floors that are sampled.
 import ./geometry { Vector, parse_point, up }
+import ./lines
 import ./shadow { Surface }
 
 // Samples are this many meters above the marked floor, so that rounding the corners' heights to a
@@ -21,14 +22,14 @@ pub data Error { line: Int, problem: Problem }
 // Each line has a name and three corners, in order around the floor. A # begins a comment.
 pub fn parse(text: Str) -> List<Balcony> {
   var balconies = List<Balcony>(), names = Set<Text>()
-  for index, line in text.trim_prefix("\u{feff}").lines() {
-    words = line.cut('#').0.words().list()
-    if words.is_empty() { continue }
-    balcony = parse_balcony(words) catch problem { fail Error { line: index + 1, problem } }
-    if names.has(balcony.name) { fail Error { line: index + 1, problem: :repeated_name } }
+  lines.each_in(text, (line, bytes) => {
+    words = (bytes.utf8() else panic("text is only cut between characters")).words().list()
+    if words.is_empty() { return }
+    balcony = parse_balcony(words) catch problem { fail Error { line, problem } }
+    if names.has(balcony.name) { fail Error { line, problem: :repeated_name } }
     names.add(balcony.name)
     balconies.push(balcony)
-  }
+  })
 
   balconies
 }

@@ -1,6 +1,7 @@
 // Reads a mesh from a Wavefront OBJ file.
 import vectors { vec3 }
 import ./geometry { parse_coordinate }
+import ./lines
 import ./mesh { Mesh }
 
 pub table Problem | message: Str {
@@ -21,18 +22,14 @@ const ignored: List<Text> = [
   "vt", "vn", "vp", "o", "g", "s", "mg", "l", "p", "mtllib", "usemtl", "maplib", "usemap",
 ]
 
-const byte_order_mark: [u8; 3] = [0xef, 0xbb, 0xbf]
-
 pub fn parse(file: [u8]) -> Mesh {
   var mesh = Mesh {}, corners = List<u32>(), continued = List<u8>(), line_number = 0
-  text = (file.strip_prefix(byte_order_mark) else file).trim_end()
-  for whole_line in text.split('\n') {
-    line_number += 1
-    line = whole_line[..whole_line.find_or_end('#')].trim_end()
+  lines.each_in(file, (number, line) => {
+    line_number = number
     if line.strip_suffix("\\") is some(start) {
       continued.extend(start)
       continued.push(' ')
-      continue
+      return
     }
 
     continued.extend(line)
@@ -41,7 +38,7 @@ pub fn parse(file: [u8]) -> Mesh {
     }
 
     continued.clear()
-  }
+  })
 
   if not continued.is_empty() { fail Error { line: line_number, problem: :unsupported } }
   if mesh.triangles.is_empty() { fail Error { line: line_number, problem: :no_faces } }

@@ -47,10 +47,10 @@ expect parse("") fails Error { line: 1, problem: :no_faces }
 
 test "every line is read and counted, however each one ends" (seed: u32) {
   var rng = random.new(seed), text = ""
-  lines = [
+  statements = [
     "# A wall", "v 0 0 0", "o wall", "v 1 0 0 # east", " ", "v 0 1 2", "f 1 2 \\", "3", "s off",
   ]
-  for line in lines { text.add(line + ["\n", "\r\n", "\r"][rng.below(3)]) }
-  expect parse(text) == parse(lines.join("\n"))
+  for line in statements { text.add(line + ["\n", "\r\n", "\r"][rng.below(3)]) }
+  expect parse(text) == parse(statements.join("\n"))
   expect parse(text + "v") fails Error { line: 10, problem: :bad_vertex }
 }
