@@ -190,3 +190,13 @@ test "a tower or a balcony isn't lost when its lines end with CR alone" with sce
       == ["back", "180,45", "1", "0", "0", "1", "0"]
   })
 }
+
+test "a vertex that's in no face doesn't move the street's shadows" with scenarios {
+  with_tool(() => {
+    expect shadow("old new --sun 180,45") == CommandResult {}
+    plain = read_file_bytes("out/sun-180-45.png")
+    write_file("surveyed", new_wall + "v 0 0 -14\np -1\n")
+    expect shadow("old surveyed --sun 180,45") == CommandResult {}
+    expect read_file_bytes("out/sun-180-45.png") == plain
+  })
+}
