@@ -80,3 +80,21 @@ test "a viewer who's under the ground doesn't see it" {
   target = each(vec3(0.0, 9.0, 0.0), vec3(0.0, 9.0, -9.0))
   expect view_of([block(0.0, -50.0, 9.0, 9.0)], -up, target, 1, 1).surface(0) is none
 }
+
+test "points and lines change nothing in the view, wherever they are" (seed: u32) {
+  var rng = random.new(seed)
+  plain = mesh_of(random_blocks(edit rng, 3))
+  var littered = copy plain
+  for _ in 0..9 {
+    first = u32(littered.vertices.size)
+    start = vec3(rng.normal(), rng.normal(), rng.normal()).map(x => (x * 30.0).round())
+    littered.vertices.extend([start, start + 1.0, start + 3.0])
+    if rng.chance(0.5) {
+      littered.triangles.push([first, first + 1, first + u32(rng.below(3))])
+    }
+  }
+
+  camera = Camera.aimed(vec3(0.0, -90.0, 9.0), up, 90.0, 19, 19) else panic("they're apart")
+  (expected, found) = (View(camera, plain), View(camera, littered))
+  for i in 0..expected.pixel_count() { expect found.surface(i) == expected.surface(i) }
+}
