@@ -25,8 +25,8 @@
 - A point is looked up three quarters of a texel off its surface. So within that distance of a map's
   rim, it may get the `texel-cm` of the next coarser map.
 - What's less than 1 cm in front of the eye isn't shown, but it still casts shadows.
-- Where the view meets no mesh, it shows level ground at the lowest vertex of the scene after, out to
-  20 km. That ground takes shadows and casts none.
+- Where the view meets no mesh, it shows level ground at the lowest corner of any face in the scene
+  after, out to 20 km. That ground takes shadows and casts none.
 - Every face is opaque from both sides. A face that can't be cut into triangles because it crosses
   itself is refused, and so is a mesh with no faces, with curved surfaces or with an unknown statement.
 - A sun at or below the horizon is refused. One that's given twice is counted twice.

@@ -47,7 +47,7 @@ pub fn View.new(camera: Camera, mesh: Mesh) -> View {
     },
   )
 
-  eye_height = mesh.vertices.min_by(vertex => vertex.z).map(lowest => eye.z - lowest.z)
+  eye_height = eye.z - lowest_level(mesh, normals)
   var pixels = List.filled(camera.width * camera.height, Pixel { nearness: 0.0, face: 0 })
   pixels.parallel_chunks(camera.width * strip_rows, (first, edit strip) => {
     top = first / camera.width
@@ -57,12 +57,23 @@ pub fn View.new(camera: Camera, mesh: Mesh) -> View {
       camera.each_piece(corners, piece => draw(piece, face, window, edit strip))
     })
 
-    if eye_height is some(height) and height > 0.0 {
-      draw_ground(camera, height, u32(mesh.triangles.size), window, edit strip)
+    if eye_height > 0.0 {
+      draw_ground(camera, eye_height, u32(mesh.triangles.size), window, edit strip)
     }
   })
 
   View { camera, pixels, normals }
+}
+
+// The least z of the faces that have an area, or infinity if none has.
+fn lowest_level(mesh: Mesh, normals: [Vector]) -> F64 {
+  var lowest = F64.infinity()
+  for face, triangle in mesh.triangles {
+    if normals[face].length_squared() == 0.0 { continue }
+    for corner in corners_of(triangle, mesh.vertices) { lowest = min(lowest, corner.z) }
+  }
+
+  lowest
 }
 
 fn draw(corners: [Vector; 3], face: u32, window: Window, edit strip: [Pixel]) {
