@@ -58,3 +58,6 @@ test "every line is read and counted, however each one ends" (seed: u32) {
   expect parse(text).map(balcony => balcony.name) == ["a", "b"]
   expect parse(text + "c") fails Error { line: 5, problem: :bad_line }
 }
+
+expect parse("a 0,0,3 1.1,0.3,3 3.3,0.9,3") fails Error { line: 1, problem: :no_area }
+expect parse("a 0,0.1,0.3 1,0.1,0.3 1,0.3,0.5").size == 1
