@@ -1,5 +1,6 @@
 import random
 import vectors { vec3 }
+import ./tracer { Site, jitter }
 
 test "reads corners that run either way around" {
   balconies = parse("# Wing A\n\nA-1 0,0,3 2,0,3 2,1,3\r\n  गच्ची 2,1,6 2,0,6 0,0,6 # roof\n")
@@ -61,3 +62,23 @@ test "every line is read and counted, however each one ends" (seed: u32) {
 
 expect parse("a 0,0,3 1.1,0.3,3 3.3,0.9,3") fails Error { line: 1, problem: :no_area }
 expect parse("a 0,0.1,0.3 1,0.1,0.3 1,0.3,0.5").size == 1
+
+// The corners are in centimeters from the site's center, and are written as exact decimals.
+fn line_at(site: Site, corners: [Vector]) -> Text {
+  points = corners.map(corner => site.center + corner / 100.0)
+  "a " + points.map(p => "{p.x.to_fixed(2)},{p.y.to_fixed(2)},{p.z.to_fixed(2)}").join(" ")
+}
+
+test "a floor at either limit is judged as it's written, wherever it is" (seed: u32, site: Site) {
+  var rng = random.new(seed)
+  start = (jitter(edit rng) * 9000.0).map(F64.round)
+  level = vec3(F64(1 + rng.below(99)), F64(rng.below(99)), 0.0)
+  (second, third) = (start + level, start + level * 3.0)
+  expect parse(line_at(site, [start, second, third])) fails Error { line: 1, problem: :no_area }
+  expect parse(line_at(site, [start, second, third + vec3(0.0, 1.0, 0.0)])).size == 1
+
+  foot = start + vec3(400.0, -300.0, 0.0)
+  top = foot + vec3(3.0, 4.0, 5.0) * F64(1 + rng.below(99))
+  expect parse(line_at(site, [start, foot, top])).size == 1
+  expect parse(line_at(site, [start, foot, top + up])) fails Error { line: 1, problem: :too_steep }
+}
