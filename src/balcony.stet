@@ -38,9 +38,16 @@ fn parse_balcony(words: [Str]) -> Balcony {
   [name, first, second, third] = words else fail Problem.bad_line
   (some(a), some(b), some(c)) =
     (parse_point(first), parse_point(second), parse_point(third)) else fail Problem.bad_line
-  normal = (b - a).cross(c - b).normalize() else fail Problem.no_area
-  if normal.z.abs() < normal.xy().length() { fail Problem.too_steep }
-  Balcony { name, corner: a, along: b - a, across: c - b, normal: normal * normal.z.sign() }
+  (along, across) = (b - a, c - b)
+  area = along.cross(across)
+
+  // Reading decimals as floats can change the area by this much.
+  magnitude = a.abs().max(b.abs()).max(c.abs()).length()
+  doubt = 4.0 * F64.epsilon() * magnitude * (along.length() + across.length())
+  if area.length() <= doubt { fail Problem.no_area }
+  if area.z.abs() < area.xy().length() - doubt { fail Problem.too_steep }
+  normal = area.normalize() else fail Problem.no_area
+  Balcony { name, corner: a, along, across, normal: normal * normal.z.sign() }
 }
 
 // The most that samples may be apart, in meters.
