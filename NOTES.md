@@ -7,6 +7,10 @@
   picture. Each point that's seen there is tested against the shadows of both scenes.
 - **How is a balcony marked?** Here it's by three corners of its floor, in a file of its own, so that
   both scenes are asked about the very same points.
+- **How high is the street, if the meshes have none?** Here it's at their lowest face, so a basement
+  lowers it and moves its shadows in the picture. An option could give its height instead.
+- **What shape has a face that isn't flat?** Here it's cut as seen along one axis. If it's so twisted
+  that it crosses itself from there, as steep terrain can, it's refused. It could be cut anyway.
 
 ## Rules that must always hold
 1. Every sample on my balcony is counted exactly once, as always lit, always shaded, newly shaded or
@@ -29,6 +33,9 @@
   after, out to 20 km. That ground takes shadows and casts none.
 - Every face is opaque from both sides. A face that can't be cut into triangles because it crosses
   itself is refused, and so is a mesh with no faces, with curved surfaces or with an unknown statement.
+- A face may touch itself, and its edges may cross by about 2 cm, which is taken for rounding. It's
+  cut the same way from whichever corner it's listed.
+- A line of either kind of file ends with LF, CR LF or CR.
 - A sun at or below the horizon is refused. One that's given twice is counted twice.
 - A balcony's floor is a parallelogram that slopes by 45 degrees at most, and its name is unique. It's
   cut into equal cells, and a sample is 1 cm above the center of each.

@@ -27,10 +27,11 @@ put `--eye` near the balcony, or raise `--map-size`. `--help` lists the options.
 Lengths are in meters. x is east, y is north and **z is up**, which you may have to choose on export.
 
 - **Meshes** are Wavefront OBJ files, each with the whole neighborhood. Faces may be concave.
+  A face's time grows with the square of its corners, and is about 2 s for 16,000.
 - **A sun** is `AZIMUTH,ALTITUDE`, in degrees clockwise from north and up from the horizon.
 - **A balcony** is a line with a one-word name and three corners in order around its floor, as in
   `A-102 -46.9,10,3 -46.9,8.6,3 -43.1,8.6,3`. `#` begins a comment. Samples are at most `--spacing`
-  apart, which is 10 cm by default.
+  apart, which is 10 cm by default, and 1 cm above the floor.
 
 It exits with 2 for a bad option or input, and with 3 if it can't write a picture or the counts.
 
@@ -46,8 +47,9 @@ sun. With the largest picture and maps, and 49 million samples, they take 6 s an
 - Under each sun, a balcony's four counts add up to its number of samples, so none is lost or counted
   twice. Each count in the `all` row is the sum of its suns'. Placing the samples, matching them with
   their answers and printing the table are only tested.
-- If the two meshes are identical, no pixel or sample is newly shaded or newly lit. Coloring the
-  pixels is only tested.
+- If the two meshes have the same vertices and triangles in the same order, no pixel or sample is
+  newly shaded or newly lit. Listing buildings or a face's corners in another order, and coloring
+  the pixels, are only tested.
 - Each lookup reads the texel that holds it, in the finest map that covers it, and is given a strip
   of that map. A lookup is for a point that's lifted a little off its surface, and its texel is never
   coarser than the one that the lift was sized for. Working out the point's place on the sun's grid,
@@ -65,7 +67,8 @@ sun. With the largest picture and maps, and 49 million samples, they take 6 s an
 - Buildings cast shadows from outside the view, on any side, from 30 m to 30,000 km away, and at the
   very rim of a map.
 - Adding buildings never gives sun, and removing them never takes it.
-- Triangles that meet leave no gap, and a flat surface doesn't shade itself.
+- Triangles that share an edge leave no gap, and nor do seams that round numbers line up with a map
+  or the picture. A flat surface doesn't shade itself.
 - Reading the inputs, cutting faces into triangles, the four colors and the PNG files.
 
 ## What's checked as it runs
