@@ -2,7 +2,7 @@
 """Gives the built program single faces of 16,000 corners, which should take about a second each."""
 import os
 import subprocess
-from math import cos, sin
+from math import cos, pi, sin
 from pathlib import Path
 
 STEPS = range(8000)
@@ -27,7 +27,7 @@ def coil(radius, growth, angle):
 
 
 # These can only be cut at their ends.
-check("spiral", coil(9, 0.1, 0.5) + coil(9.1, 0.1, 0.5)[::-1])
+check("spiral", coil(9, 0.1, pi / 6) + coil(9.1, 0.1, pi / 6)[::-1])
 check("wave", band([(2 * i, 5 * sin(0.3 * i)) for i in STEPS]))
 check("zigzag", band([(i / 2, i % 2 / 2) for i in STEPS]))
 
