@@ -1,12 +1,6 @@
 # Notes
 
 ## Open questions
-- **What does "always" mean with several suns?** Here it means "both before and after, under one
-  sun". Each sample is counted once for each sun, and a balcony's total adds those counts up.
-- **Which scene does the street view show?** Here it's the one after the work, so the tower is in the
-  picture. Each point that's seen there is tested against the shadows of both scenes.
-- **How is a balcony marked?** Here it's by three corners of its floor, in a file of its own, so that
-  both scenes are asked about the very same points.
 - **How high is the street, if the meshes have none?** Here it's at their lowest face, so a basement
   lowers it and moves its shadows in the picture. An option could give its height instead.
 - **What shape has a face that isn't flat?** Here it's cut as seen along one axis. If it's so twisted
@@ -24,6 +18,12 @@
    doesn't leak between a wall's triangles, and a flat surface doesn't shade itself.
 
 ## Other rules
+- "Always" means both before and after, under one sun. Each sample is counted once for each sun, and
+  a balcony's `all` row adds those counts up.
+- The view shows the scene after the work. Each point that's seen there is tested against the shadows
+  of both scenes.
+- A balcony is marked by three corners of its floor, in a file of its own, so that both scenes are
+  asked about the very same points.
 - A surface that faces away from the sun, or is edge-on to it, is always shaded. So the tower's own
   dark side isn't red, though the shade that it casts on its own ledges is.
 - A point is looked up three quarters of a texel off its surface. So within that distance of a map's
