@@ -200,3 +200,51 @@ test "a vertex that's in no face doesn't move the street's shadows" with scenari
     expect read_file_bytes("out/sun-180-45.png") == plain
   })
 }
+
+// An upright block, as the lines of an OBJ file.
+fn block_text(low: Vector, high: Vector) -> Text {
+  ends = [low, high]
+  corners = List.filled_by(8, i => "v {ends[i % 2].x} {ends[i / 2 % 2].y} {ends[i / 4].z}\n")
+  corners.join("")
+    + "f -8 -6 -5 -7\nf -4 -3 -1 -2\nf -8 -7 -3 -4\nf -6 -2 -1 -5\nf -8 -4 -2 -6\n"
+    + "f -7 -5 -1 -3\n"
+}
+
+// The work adds a tower from z = -9 to z = 20. The picture is one pixel.
+fn build_tower(arguments: Str) -> CommandResult {
+  shed = block_text(vec3(30.0, 0.0, 0.0), vec3(34.0, 4.0, 3.0))
+  write_file("shed", shed)
+  write_file("tower", shed + block_text(vec3(-5.0, -5.0, -9.0), vec3(5.0, 5.0, 20.0)))
+  write_file("floors", "flat -1,21,3 1,21,3 1,23,3\nyard -1,27,-3 1,27,-3 1,29,-3\n")
+  run_command("shed tower --out out --width 1 --height 1 {arguments}")
+}
+
+const north_of_tower = "--eye 0,30,10 --look-at 0,28,0 --sun 180,45 --balconies floors"
+
+// Level ground, under a sun that's 45 degrees up.
+const cream: png.Rgb = [240, 232, 216]
+const red: png.Rgb = [200, 50, 70]
+
+// The shadow ends at y = 25 on a street at z = 0, and at y = 34 on one at the basement's floor. The
+// yard is 3 m below z = 0, and half of it is past the shadow.
+test "--ground keeps the street above a basement, and a sunken yard keeps its sun" with scenarios {
+  (option, color) = each(("--ground 0", cream), ("", red), ("--ground -4.5", red))
+  with_tool(() => {
+    expected = """
+      balcony  sun     samples  always-lit  always-shaded  newly-shaded  newly-lit  texel-cm
+      flat     180,45      400         200              0           200          0       0.4
+      yard     180,45      400         200              0           200          0       0.4
+
+      """
+    expect build_tower("{north_of_tower} {option}") == CommandResult { stdout: expected }
+    expect read_file_bytes("out/sun-180-45.png") == png.encode(1, 1, [color])
+  })
+}
+
+// The basement's wall faces away from the sun, so it would be slate.
+test "the street hides the basement behind it" with scenarios {
+  with_tool(() => {
+    expect build_tower("--eye 0,-20,10 --look-at 0,-5,-5 --sun 0,45 --ground 0") == CommandResult {}
+    expect read_file_bytes("out/sun-0-45.png") == png.encode(1, 1, [red])
+  })
+}
