@@ -1,8 +1,6 @@
 # Notes
 
 ## Open questions
-- **How high is the street, if the meshes have none?** Here it's at their lowest face, so a basement
-  lowers it and moves its shadows in the picture. An option could give its height instead.
 - **What shape has a face that isn't flat?** Here it's cut as seen along one axis. If it's so twisted
   that it crosses itself from there, as steep terrain can, it's refused. It could be cut anyway.
 
@@ -16,6 +14,8 @@
 6. The shade is where the sun would really put it, to within 1.5 texels as the sun sees it. Along the
    light, the bound is the same, plus 2 mm of rounding for each kilometer from the viewer. Light
    doesn't leak between a wall's triangles, and a flat surface doesn't shade itself.
+7. Once I give the street's height, a basement doesn't move the street or the shadows on it.
+8. `--ground` never changes a balcony's row.
 
 ## Other rules
 - "Always" means both before and after, under one sun. Each sample is counted once for each sun, and
@@ -28,9 +28,12 @@
   dark side isn't red, though the shade that it casts on its own ledges is.
 - A point is looked up three quarters of a texel off its surface. So within that distance of a map's
   rim, it may get the `texel-cm` of the next coarser map.
-- What's less than 1 cm in front of the eye isn't shown, but it still casts shadows.
-- Where the view meets no mesh, it shows level ground at the lowest corner of any face in the scene
-  after, out to 20 km. That ground takes shadows and casts none.
+- The part of a mesh that's less than 1 cm in front of the eye isn't shown, but it still casts
+  shadows.
+- The ground ends 20 km from the eye, and hides nothing that's seen past its rim. A level face at just
+  its height is seen whole.
+- Without `--ground`, the ground is at the lowest corner of any face in the scene after. An eye that's
+  at or below that isn't refused, and sees no ground.
 - Every face is opaque from both sides. A face that can't be cut into triangles because it crosses
   itself is refused, and so is a mesh with no faces, with curved surfaces or with an unknown statement.
 - A face may touch itself, and its edges may cross by about 2 cm, which is taken for rounding. It's

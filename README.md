@@ -28,6 +28,10 @@ Lengths are in meters. x is east, y is north and **z is up**, which you may have
 
 - **Meshes** are Wavefront OBJ files, each with the whole neighborhood. Faces may be concave.
   A face's time grows with the square of its corners, and is about 2 s for 16,000.
+- **The street** is level ground at the height `--ground Z`, out to 20 km. Without the option it's at
+  the lowest face, so **a mesh with a basement or foundations needs `--ground`.** Z is within 1e8 of
+  zero, and `--eye` has to be above it. The ground hides what lies beyond it. It takes shadows and
+  casts none, so a sunken yard keeps its sun.
 - **A sun** is `AZIMUTH,ALTITUDE`, in degrees clockwise from north and up from the horizon.
 - **A balcony** is a line with a one-word name and three corners in order around its floor, as in
   `A-102 -46.9,10,3 -46.9,8.6,3 -43.1,8.6,3`. `#` begins a comment. Samples are at most `--spacing`

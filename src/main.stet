@@ -7,7 +7,7 @@ import ./balcony { Balcony, Spacing }
 import ./camera { Camera, FieldOfView, Side }
 import ./cascade { MapSize }
 import ./exposure { Exposure }
-import ./geometry { Vector }
+import ./geometry { Vector, max_coordinate }
 import ./mesh { Mesh }
 import ./obj
 import ./picture
@@ -26,6 +26,7 @@ data Options {
   look_at: Place,            // what's in the middle of the picture
   suns: Suns,                // in degrees from north and from the horizon
   out: cli.File,             // the folder for the pictures, one for each sun
+  ground: Height?,           // the street's height (the lowest face's by default)
   balconies: cli.File?,      // a name and three X,Y,Z corners on each line
   spacing: Spacing = 0.1,    // between a balcony's samples
   width: Side = 1600,        // in pixels
@@ -41,9 +42,12 @@ Options is cli.Cli {
   look_at as "--look-at X,Y,Z"
   suns as "--sun AZIMUTH,ALTITUDE"
   out as "-o --out FOLDER"
+  ground as "--ground Z"
 }
 
 type Suns = List<Sun> where it.size > 0, "must be given at least once"
+
+type Height = F64 where it.abs() <= max_coordinate, "must be between -1e8 and 1e8"
 
 type Place { point: Vector }
 
@@ -97,6 +101,15 @@ fn save_picture(folder: Path, view: View, sun: Sun, pixels: [Exposure]) {
 }
 
 fn run(options: Options) {
+  // A viewer who's at or below the street gets a refusal, and no picture.
+  claim if options.ground is some(ground) and options.eye.point.z <= ground {
+    fails Failure.bad_input(_) and save_picture never called
+  }
+
+  if options.ground is some(ground) and options.eye.point.z <= ground {
+    fail Failure.bad_input("--eye has to be above --ground")
+  }
+
   camera = Camera.aimed(
     options.eye.point, options.look_at.point, options.fov, options.width, options.height,
   ) else fail Failure.bad_input("--look-at has to be apart from --eye")
@@ -107,7 +120,7 @@ fn run(options: Options) {
   }
 
   (before, after) = read_meshes(options.before, options.after)
-  view = View(camera, after)
+  view = View(camera, after, options.ground)
   site = Study { before, after, view, samples, map_size: options.map_size }
   var findings = List<List<Finding>>()
   for sun in options.suns {

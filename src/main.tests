@@ -1,9 +1,6 @@
 // These tests run the real main on a simulated machine.
-import random
 import vectors { vec3 }
 import server/scenarios { CommandResult, read_file_bytes, run_command, write_file }
-import ./blocks { Block, random_blocks }
-import ./tracer { Site, jitter }
 
 // A wall that runs east and west, 4 m high. The work moves it from y = -2 to y = -3, and from the
 // west of x = 1 to the east of x = -1.
@@ -101,6 +98,12 @@ test "a bad option is named" with scenarios {
     ("--sun 0,9 --eye 0,0,0", "--look-at"),
     ("--sun 0,9 --width 0", "--width"),
     ("--sun 0,9 --fov 180", "--fov"),
+    ("--sun 0,9 --ground -2e8", "--ground"),
+    ("--sun 0,9 --ground -100000000.1", "--ground"),
+    ("--sun 0,9 --ground nan", "--ground"),
+    ("--sun 0,9 --ground -inf", "--ground"),
+    ("--sun 0,9 --ground 0,0,0", "--ground"),
+    ("--sun 0,9 --ground street", "--ground"),
   )
 
   with_tool(() => {
@@ -252,42 +255,17 @@ test "the street hides the basement behind it" with scenarios {
   })
 }
 
-// Gives some of the buildings basements, and adds a garage whose roof is at the street or under it.
-fn with_basements(edit rng: random.Rng, buildings: [Block]) -> List<Block> {
-  roof = vec3(40.0, 40.0, -F64(rng.below(2)) * rng.float())
-  garage = Block { low: vec3(-40.0, -40.0, -12.0), high: roof }
-  [garage] + buildings.map(building => {
-    Block { ..building, low: building.low - geometry.up * F64(rng.below(4)) * 3.0 }
+test "an eye that's at or below the ground is refused, with no picture" with scenarios {
+  with_tool(() => {
+    expect build_tower("{north_of_tower} --ground {each("10", "10.001", "1e8")}")
+      == refusal("--eye has to be above --ground")
+    expect read_file_bytes("out/sun-180-45.png") is none
   })
 }
 
-// With no basements, the lowest face is the street, so that picture needs no option.
-test "given the street's height, nothing that's under it changes the picture" (
-  seed: u32,
-  site: Site,
-) with scenarios {
-  var rng = random.new(seed)
-  street = site.center + geometry.up * 9.0 * rng.normal()
-  (before, after) = (random_blocks(edit rng, 6), random_blocks(edit rng, 6))
-  scenes = [
-    ("before", before),
-    ("after", after),
-    ("dug-before", with_basements(edit rng, before)),
-    ("dug-after", with_basements(edit rng, after)),
-  ]
-
-  eye = Place { point: street + jitter(edit rng) * 20.0 + geometry.up * 20.1 }
-  target = Place { point: street + jitter(edit rng) * 20.0 }
-  sun = Sun { azimuth: F64(rng.below(360)), altitude: F64(1 + rng.below(90)) }
-  options = "--eye {eye} --look-at {target} --sun {sun} --width 24 --height 20"
+test "the ground may be anywhere below the eye" with scenarios {
   with_tool(() => {
-    for (name, scene) in scenes {
-      write_file(name, scene.map(b => block_text(street + b.low, street + b.high)).join(""))
-    }
-
-    expect shadow("before after {options} -o plain") == CommandResult {}
-    expect shadow("dug-before dug-after {options} --ground {street.z}") == CommandResult {}
-    name = "sun-{sun.azimuth}-{sun.altitude}.png"
-    expect read_file_bytes("out/{name}") is some(file) and read_file_bytes("plain/{name}") == file
+    expect build_tower("{north_of_tower} --ground {each("9.999999", "-1e8")}").exit_code == 0
+    expect read_file_bytes("out/sun-180-45.png") is not none
   })
 }

@@ -1,7 +1,7 @@
 import random { Rng }
 import vectors { vec3 }
 import ./balcony
-import ./blocks { Block, block, mesh_of }
+import ./blocks { Block, block, mesh_of, random_blocks }
 import ./camera { Camera }
 import ./geometry { Vector, up }
 import ./picture
@@ -65,6 +65,7 @@ data Trial {
   fov: F64,
   sun: Sun,
   map_size: MapSize,
+  ground: F64? = none,
 }
 
 fn Trial.new(seed: u32, site: Site) -> Trial {
@@ -102,7 +103,7 @@ fn Trial.outcome(self) -> Outcome {
   study = Study {
     before: mesh_of_panels(@before),
     after: mesh_of_panels(@after),
-    view: View(camera, mesh_of_panels(@after)),
+    view: View(camera, mesh_of_panels(@after), @ground),
     samples: balcony.sample(marked, 1.0) catch _ { panic("they're small") },
     map_size: @map_size,
   }
@@ -134,13 +135,17 @@ fn Trial.ray(self, pixel: Int) -> Vector {
 
 fn Trial.seen_at(self, pixel: Int) -> Surface? {
   ray = @ray(pixel)
-  if first_hit(@after, @eye, ray, 0.01) is some(surface) { return surface }
-
+  hit = first_hit(@after, @eye, ray, 0.01)
   lowest = try @after.flat_map(panel => copy panel.corners()[..]).min_by(corner => corner.z)
-  to_ground = ray * ((lowest.z - @eye.z) / ray.z)
-  if @eye.z <= lowest.z or ray.z >= 0.0 or to_ground.length() > 20e3 { return none }
+  level = @ground else lowest.z
+  to_ground = ray * ((level - @eye.z) / ray.z)
+  if @eye.z <= level or ray.z >= 0.0 or to_ground.length() > 20e3 { return hit }
+  if hit is some(surface) and (surface.point - @eye).length() <= to_ground.length() { return hit }
   Surface { point: @eye + to_ground, normal: up }
 }
+
+// The ground is among the panels, and below the eye.
+fn Trial.with_ground(self) -> Trial { Trial { ..self, ground: min(@target.z, @eye.z - 1.0) } }
 
 // At a spacing of 1 m, a floor has 6 by 4 cells.
 fn samples_on(floor: Panel) -> List<Surface> {
@@ -151,7 +156,7 @@ fn samples_on(floor: Panel) -> List<Surface> {
 }
 
 test "each pixel has the shade that exact rays give what it shows" (seed: u32, site: Site) {
-  trial = Trial(seed, site)
+  trial = each(Trial(seed, site), Trial(seed, site).with_ground())
   pixels = trial.outcome().pixels
   expect pixels.size == columns * rows
   for i, found in pixels {
@@ -164,7 +169,7 @@ test "each pixel has the shade that exact rays give what it shows" (seed: u32, s
 }
 
 test "a sloping balcony has the counts that exact rays give" (seed: u32, site: Site) {
-  trial = Trial(seed, site)
+  trial = each(Trial(seed, site), Trial(seed, site).with_ground())
   findings = trial.outcome().findings
   for i, floor in trial.floors {
     allowed = samples_on(floor).map(sample => trial.allowed(sample))
@@ -289,4 +294,57 @@ test "neither the sun nor the eye sees through a seam that's lined up with it" (
     view = View(Camera.aimed(eye, eye + up, 60.0, side, side) else panic("they're apart"), roof)
     for i in 0..view.pixel_count() { expect view.surface(i) is not none }
   }
+}
+
+// Gives some of the buildings basements, and adds a garage whose roof is at the street or under it.
+fn with_basements(edit rng: Rng, buildings: [Block]) -> List<Block> {
+  roof = vec3(40.0, 40.0, -F64(rng.below(2)) * rng.float())
+  garage = Block { low: vec3(-40.0, -40.0, -12.0), high: roof }
+  [garage] + buildings.map(building => {
+    Block { ..building, low: building.low - up * F64(rng.below(4)) * 3.0 }
+  })
+}
+
+fn study_on(street: Vector, scenes: [List<Block>], camera: Camera, ground: F64?) -> Study {
+  meshes = scenes.map(scene => {
+    mesh_of(scene.map(part => Block { low: street + part.low, high: street + part.high }))
+  })
+
+  view = View(camera, meshes[1], ground)
+  Study { ..study_of([], [], up), before: meshes[0], after: meshes[1], view }
+}
+
+// With no basements, the lowest face is the street, so that picture needs no ground to be given.
+fn expect_basements_to_change_nothing(seed: u32, site: Site) {
+  var rng = random.new(seed)
+  street = site.center + up * 9.0 * rng.normal()
+  scenes: List<List<Block>> = [random_blocks(edit rng, 6), random_blocks(edit rng, 6)]
+  dug_scenes = scenes.map(scene => with_basements(edit rng, scene))
+  eye = street + jitter(edit rng) * 20.0 + up * 20.1
+  camera =
+    Camera.aimed(eye, street + jitter(edit rng) * 20.0, 75.0, 24, 20) else panic("they're apart")
+  sun = Sun { azimuth: F64(rng.below(360)), altitude: F64(1 + rng.below(90)) }
+  plain = study_on(street, scenes, camera, none)
+  dug = study_on(street, dug_scenes, camera, street.z)
+  expected = picture.paint(plain.view, sun, plain.under(sun).pixels)
+  tracer = Tracer(sun, eye, plain.map_size)
+  for i, color in picture.paint(dug.view, sun, dug.under(sun).pixels) {
+    // At the very foot of a wall, the bound of 1.5 texels reaches under the street.
+    is_foot_of_wall = plain.view.surface(i) is some(surface)
+      and surface.normal.z == 0.0
+      and surface.point.z - street.z < 1.5 * tracer.texel_at(surface.point)
+    if not is_foot_of_wall { expect color == expected[i] }
+  }
+}
+
+test "given the street's height, nothing that's under it changes the picture" (
+  seed: u32,
+  site: Site,
+) {
+  expect_basements_to_change_nothing(seed, site)
+}
+
+// Here the garage shades a wall 2 cm above the street, in a texel of 25 cm.
+test "a garage leaves the street as it is under a sun that's 2 degrees up" {
+  expect_basements_to_change_nothing(4142722849, :worlds_end)
 }

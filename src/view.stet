@@ -22,8 +22,9 @@ pub type View {
   normals: List<Vector>,
 }
 
-// Meshes often have no street, so level ground is drawn behind them, at their lowest point.
-pub fn View.new(camera: Camera, mesh: Mesh) -> View {
+// Meshes often have no street, so level ground is drawn at the height `ground`, or else at their
+// lowest face.
+pub fn View.new(camera: Camera, mesh: Mesh, ground: F64? = none) -> View {
   eye = camera.frame.origin
   points = parallel.map(mesh.vertices, vertex => camera.frame.local_point(vertex))
   normals = parallel.filled_by(mesh.triangles.size + 1, face => {
@@ -47,7 +48,11 @@ pub fn View.new(camera: Camera, mesh: Mesh) -> View {
     },
   )
 
-  eye_height = eye.z - lowest_level(mesh, normals)
+  level = ground else lowest_level(mesh, normals)
+  is_sunken = parallel.map(mesh.triangles, triangle => {
+    corners_of(triangle, mesh.vertices).any(corner => corner.z < level)
+  })
+
   var pixels = List.filled(camera.width * camera.height, Pixel { nearness: 0.0, face: 0 })
   pixels.parallel_chunks(camera.width * strip_rows, (first, edit strip) => {
     top = first / camera.width
@@ -57,8 +62,8 @@ pub fn View.new(camera: Camera, mesh: Mesh) -> View {
       camera.each_piece(corners, piece => draw(piece, face, window, edit strip))
     })
 
-    if eye_height > 0.0 {
-      draw_ground(camera, eye_height, u32(mesh.triangles.size), window, edit strip)
+    if eye.z > level {
+      draw_ground(camera, eye.z - level, is_sunken, window, edit strip)
     }
   })
 
@@ -86,12 +91,23 @@ fn draw(corners: [Vector; 3], face: u32, window: Window, edit strip: [Pixel]) {
   })
 }
 
-fn draw_ground(camera: Camera, eye_height: F64, face: u32, window: Window, edit strip: [Pixel]) {
+// `is_sunken` says whether each triangle has a corner below the ground. Only those can be hidden,
+// so a face that lies on the ground is seen whole, however the two depths round.
+fn draw_ground(
+  camera: Camera,
+  eye_height: F64,
+  is_sunken: [Bool],
+  window: Window,
+  edit strip: [Pixel],
+) {
+  face = u32(is_sunken.size)
   for i, edit pixel in strip {
-    if pixel.nearness > 0.0 { continue }
+    if pixel.nearness > 0.0 and not is_sunken[pixel.face] { continue }
     ray = camera.ray(i % camera.width, window.top + i / camera.width)
     nearness = -ray.z / eye_height
-    if nearness * ground_reach > ray.length() { pixel = Pixel { nearness, face } }
+    if nearness > pixel.nearness and nearness * ground_reach > ray.length() {
+      pixel = Pixel { nearness, face }
+    }
   }
 }
 

@@ -1,6 +1,7 @@
 import random
 import vectors { vec3 }
 import ./blocks { Block, block, mesh_of, random_blocks, trace_ray }
+import ./tracer { Panel, Site, jitter, mesh_of_panels }
 
 fn view_of(scene: [Block], eye: Vector, target: Vector, width: Int, height: Int) -> View {
   View(Camera.aimed(eye, target, 90.0, width, height) else panic("they're apart"), mesh_of(scene))
@@ -97,4 +98,31 @@ test "points and lines change nothing in the view, wherever they are" (seed: u32
   camera = Camera.aimed(vec3(0.0, -90.0, 9.0), up, 90.0, 19, 19) else panic("they're apart")
   (expected, found) = (View(camera, plain), View(camera, littered))
   for i in 0..expected.pixel_count() { expect found.surface(i) == expected.surface(i) }
+}
+
+// The picture's one pixel looks at the spot, and beyond it at a floor that's 9 m lower.
+test "a given ground hides what's beyond it, out to 20 km from the viewer" {
+  (distance, z) = each((3.0, 2.0), (19_990.0, 2.0), (20_010.0, -7.0))
+  floor = Block { low: vec3(-1e5, -1e5, -8.0), high: vec3(1e5, 1e5, -7.0) }
+  eye = vec3(0.0, 0.0, 30.0)
+  target = target_for(eye, vec3(0.6 * distance, 0.8 * distance, 2.0), 1)
+  camera = Camera.aimed(eye, target, 90.0, 1, 1) else panic("they're apart")
+  surface = View(camera, mesh_of([floor]), ground: 2.0).surface(0) else panic("it's a hole")
+  expect surface.point.z.is_near(z, 1e-4)
+}
+
+// The two would look alike, so this asks which of them each pixel has.
+test "a level face at just the ground's height is seen whole" (seed: u32, site: Site) {
+  var rng = random.new(seed)
+  center = site.center + jitter(edit rng)
+  along = vec3(1.0 + rng.float(), rng.float(), 0.0) * 10.0.pow(1.0 + 5.0 * rng.float())
+  across = up.cross(along)
+  street = mesh_of_panels([Panel { corner: center - (along + across) * 0.5, along, across }])
+  eye = center + jitter(edit rng) * 9.0 + up * 9.1
+  camera = Camera.aimed(eye, center, 90.0, 19, 19) else panic("they're apart")
+  (bare, found) = (View(camera, street, ground: -1e8), View(camera, street, ground: center.z))
+  expect bare.surface(9 * 19 + 9) is not none
+  for i, pixel in bare.pixels {
+    if pixel.nearness > 0.0 { expect found.pixels[i] == pixel }
+  }
 }
