@@ -269,3 +269,16 @@ test "the ground may be anywhere below the eye" with scenarios {
     expect read_file_bytes("out/sun-180-45.png") is not none
   })
 }
+
+// The slab rises through the samples by 1 in 1,000, so some are at the very limit of its shade.
+test "--ground doesn't change the row of a balcony that a slab all but touches" with scenarios {
+  with_tool(() => {
+    corners = "v -9 -9 0.0023\nv 9 -9 0.0203\nv 9 9 0.0203\nv -9 9 0.0023\n"
+    write_file("slab", corners + "f 1 2 3 4\n")
+    write_file("under", "a 0,0,0 2,0,0 2,2,0")
+    options = "slab slab --balconies under --spacing 0.01 --eye 0,-4,3 --look-at 0,1,0 --sun 150,60"
+    plain = shadow("{options} --map-size 8192")
+    expect plain.exit_code == 0
+    expect shadow("{options} --map-size 8192 --ground {each("0.5", "2", "-1")}") == plain
+  })
+}
