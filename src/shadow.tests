@@ -269,3 +269,39 @@ test "a wall that's edge-on to the sun is shaded on both sides" {
   expect survey(Maps(sun_at(azimuth, 30), viewer, 64), sides, Mesh {}, Mesh {})
     == [:always_shaded, :always_shaded]
 }
+
+// Only a point at the very limit of a shadow shows a change in rounding. So this closes in on that
+// limit from both sides, along the light through a panel.
+test "a surface's answer doesn't depend on what else is looked up" (
+  seed: u32,
+  azimuth: Azimuth,
+  altitude: Altitude,
+  site: Site,
+) {
+  var rng = random.new(seed)
+  sun = sun_at(azimuth, altitude)
+  reach = 5.0 * 100.0.pow(rng.float())
+  maps = Maps(sun, site.center + jitter(edit rng) * reach, 64 << rng.below(4))
+  panels = random_panels(edit rng, site.center, reach, 1)
+  scene = mesh_of_panels(panels)
+  middle = Surface { point: panels[0].at(0.5, 0.5), normal: sun.direction() }
+  var lit = Surface { ..middle, point: middle.point + sun.direction() * reach }
+  var shaded = Surface { ..middle, point: middle.point - sun.direction() * reach }
+  for _ in 0..32 {
+    halfway = Surface { ..middle, point: lit.point.mix(shaded.point, 0.5) }
+    if survey(maps, [halfway], scene, scene) == [:always_lit] {
+      lit = halfway
+    } else {
+      shaded = halfway
+    }
+  }
+
+  others = List.filled_by(200, _ => {
+    Surface { ..middle, point: middle.point + jitter(edit rng) * (0.3 * reach) }
+  })
+
+  for surface in [lit, shaded] {
+    alone = survey(maps, [surface], scene, scene)
+    expect survey(maps, others + [surface], scene, scene).last_items(1) == alone
+  }
+}

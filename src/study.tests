@@ -188,6 +188,15 @@ test "a sloping balcony has the counts that exact rays give" (seed: u32, site: S
   }
 }
 
+test "the ground changes no balcony's finding, whether it's over it or under it" (
+  seed: u32,
+  site: Site,
+) {
+  trial = Trial(seed, site)
+  ground = trial.eye.z - each(0.001, 9.0, 40.0, 1e6)
+  expect Trial { ..trial, ground }.outcome().findings == trial.outcome().findings
+}
+
 // This is exact, even where the bound leaves an answer in doubt.
 test "no pixel or sample gains sun by building, or loses it by demolishing" (
   seed: u32,
