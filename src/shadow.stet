@@ -222,11 +222,18 @@ simd fn Plan.lit_in_strip(
   per_meter = 1.0 / cascade.texel_width(@maps.size, @maps.level_of(strip))
   stride = window.width() + lanes
   var depths = List.filled(stride * window.height(), F32.infinity())
+
+  // Spans start at the map's edge, though only the window is drawn. A depth then rounds the same
+  // way in any window, so that what's in the picture can't change a balcony's counts.
+  rows = Window { ..window, left: -@maps.size / 2 }
   casters.each_in(strip, triangle => {
     [a, b, c] = corners_of(mesh.triangles[triangle], points)
     corners = [on_grid(a, per_meter), on_grid(b, per_meter), on_grid(c, per_meter)]
-    raster.each_span(corners, window, span => {
-      keep_nearest(edit depths[span.row * stride + span.column..], span)
+    raster.each_span(corners, rows, span => {
+      column = rows.left + span.column - window.left
+      skipped = max(-column, 0)
+      if skipped >= span.size { return }
+      keep_nearest(edit depths[span.row * stride + column + skipped..], span, skipped)
     })
   })
 
@@ -244,9 +251,10 @@ spec fn is_no_farther(depths: [F32], earlier: [F32]) -> Bool {
     and every i, depth in depths { identical(depth, earlier[i]) or depth < earlier[i] }
 }
 
-// Works on whole vectors, so it needs room after the span, which it leaves as it was.
-inline fn keep_nearest(edit depths: [F32], span: Span) {
-  require depths.size >= span.size + lanes
+// Draws a span, apart from its first `skipped` cells. It works on whole vectors, so it needs room
+// after the span, which it leaves as it was.
+inline fn keep_nearest(edit depths: [F32], span: Span, skipped: Size) {
+  require depths.size >= span.size - skipped + lanes
 
   // Drawing a caster never uncovers what an earlier one shaded.
   claim is_no_farther(depths, old depths)
@@ -255,7 +263,8 @@ inline fn keep_nearest(edit depths: [F32], span: Span) {
   step = F32(span.step)
   size = F32(span.size)
   var offsets: [F32; lanes] = [0.0, 1.0, 2.0, 3.0, 4.0, 5.0, 6.0, 7.0]
-  for at in 0..span.size by lanes {
+  for edit offset in offsets { offset += F32(skipped) }
+  for at in 0..span.size - skipped by lanes {
     for k in 0..lanes {
       depth = start + offsets[k] * step
       stored = depths[at + k]

@@ -91,7 +91,8 @@ test "a flat surface doesn't shade itself, at any tilt" (
   })
 
   expected: Exposure = if normal.dot(sun.direction()) > 0.0 { :always_lit } else { :always_shaded }
-  expect survey(Maps(sun, viewer, 64), surfaces, Mesh {}, sheet).all(found => found == expected)
+  maps = Maps(sun, viewer, each(64, 16384))
+  expect survey(maps, surfaces, Mesh {}, sheet).all(found => found == expected)
 }
 
 test "a tower shades the viewer from any side, however far away it is" {
