@@ -282,3 +282,15 @@ test "--ground doesn't change the row of a balcony that a slab all but touches" 
     expect shadow("{options} --map-size 8192 --ground {each("0.5", "2", "-1")}") == plain
   })
 }
+
+test "a steep cell of a hillside is refused with advice, and following it works" with scenarios {
+  with_tool(() => {
+    corners = "v 0 0 0\nv 5 0 7\nv 5 5 1\nv 0 5 7\n"
+    write_file("hill", corners + "f 1 2 3 4\n")
+    expect shadow("hill new --sun 180,45") == refusal(
+      "hill:5: the face crosses itself or is too twisted, so export the mesh as triangles"
+    )
+    write_file("hill", corners + "f 1 2 3\nf 1 3 4\n")
+    expect shadow("hill new --sun 180,45") == CommandResult {}
+  })
+}
