@@ -54,3 +54,22 @@ test "every line is read and counted, however each one ends" (seed: u32) {
   expect parse(text) == parse(statements.join("\n"))
   expect parse(text + "v") fails Error { line: 10, problem: :bad_vertex }
 }
+
+type Rise = Int where -20 <= it <= 20
+
+// Each cell is a square from above, so none crosses itself, however steep it is.
+test "a cell of terrain is read, or else its refusal gives a true cause and a cure that works" (
+  heights: [Rise; 4],
+) {
+  [a, b, c, d] = heights
+  corners = "v 0 0 {a}\nv 5 0 {b}\nv 5 5 {c}\nv 0 5 {d}\n"
+  expect parse(corners + "f 1 2 3\nf 1 3 4").triangles.size == 2
+  cell = parse(corners + "f 1 2 3 4") catch e {
+    is_flat = a + c == b + d
+    expect e.line == 5 and not is_flat
+    expect e.problem.message.contains("twisted") and e.problem.message.contains("triangles")
+    return
+  }
+
+  expect cell.triangles.size == 2
+}
