@@ -1,8 +1,7 @@
 # Notes
 
 ## Open questions
-- **What shape has a face that isn't flat?** Here it's cut as seen along one axis. If it's so twisted
-  that it crosses itself from there, as steep terrain can, it's refused. It could be cut anyway.
+None.
 
 ## Rules that must always hold
 1. Every sample on my balcony is counted exactly once, as always lit, always shaded, newly shaded or
@@ -34,8 +33,9 @@
   its height is seen whole.
 - Without `--ground`, the ground is at the lowest corner of any face in the scene after. An eye that's
   at or below that isn't refused, and sees no ground.
-- Every face is opaque from both sides. A face that can't be cut into triangles because it crosses
-  itself is refused, and so is a mesh with no faces, with curved surfaces or with an unknown statement.
+- Every face is opaque from both sides. A face that crosses itself or is too twisted is refused, with
+  advice to export the mesh as triangles. A mesh with no faces, with curved surfaces or with an
+  unknown statement is refused too.
 - A face may touch itself, and its edges may cross by about 2 cm, which is taken for rounding. It's
   cut the same way from whichever corner it's listed.
 - A line of either kind of file ends with LF, CR LF or CR.

@@ -28,6 +28,9 @@ Lengths are in meters. x is east, y is north and **z is up**, which you may have
 
 - **Meshes** are Wavefront OBJ files, each with the whole neighborhood. Faces may be concave.
   A face's time grows with the square of its corners, and is about 2 s for 16,000.
+- **A face that isn't flat** has no one shape, and is cut into triangles as seen along x, y or z. It's
+  refused if it crosses itself from there, which a steep cell of terrain can. **Export such a mesh as
+  triangles,** which are never too twisted.
 - **The street** is level ground at the height `--ground Z`, out to 20 km. Without the option it's at
   the lowest face, so **a mesh with a basement or foundations needs `--ground`.** Z is within 1e8 of
   zero, and `--eye` has to be above it. The ground hides what lies beyond it. It takes shadows and

@@ -12,6 +12,7 @@ pub inline fn corners_of(triangle: Triangle, vertices: [Vector]) -> [Vector; 3] 
   [vertices[triangle[0]], vertices[triangle[1]], vertices[triangle[2]]]
 }
 
+// As seen along one axis, so a face that's steeply twisted can fail with this too.
 pub type CrossesItself {}
 
 // In meters. Edges that were drawn to touch may cross by this much once a file has rounded them, to

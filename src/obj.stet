@@ -8,7 +8,7 @@ pub table Problem | message: Str {
   bad_vertex      | "a vertex needs three numbers, each between -1e8 and 1e8"
   bad_face        | "a face needs three or more vertex numbers"
   missing_vertex  | "the face names a vertex that no earlier line has"
-  tangled_face    | "the face crosses itself"
+  tangled_face    | "the face crosses itself or is too twisted, so export the mesh as triangles"
   too_large       | "a mesh can't have more than 4,294,967,295 vertices or triangles"
   unsupported     | "expected an OBJ file whose surfaces are all polygons"
   no_faces        | "the file ends without any faces"
