@@ -65,12 +65,17 @@ sun. With the largest picture and maps, and 49 million samples, they take 6 s an
   sample's own width in centimeters is only tested.
 - Drawing part of a triangle into a map never uncovers what was drawn before. That's one step of
   "building never gives sun", and the whole rule is only tested.
+- If `--eye` is at or below `--ground`, the run is refused and no picture is saved. Its message and
+  exit code, and that a higher eye is accepted, are only tested.
 
 ## What's only tested
 - The bound of 1.5 texels, against exact rays (src/tracer.tests). The tracer works out its own texel
   sizes. It judges surfaces at any tilt around shadows' edges, at every map size, at coordinates up
   to 8e7 m and up to 10,000 km along the light. It also judges whole views and sloping balconies.
-- Each pixel shows what a ray finds there, or else the bare ground, out to 20 km.
+- Each pixel shows what a ray finds there, or the ground if that's nearer, out to 20 km. A level face
+  at just the ground's height is seen whole.
+- With `--ground`, basements change no pixel, apart from the lowest 1.5 texels of a wall.
+- `--ground` doesn't change a balcony's row, even for samples at the very limit of a shadow.
 - Buildings cast shadows from outside the view, on any side, from 30 m to 30,000 km away, and at the
   very rim of a map.
 - Adding buildings never gives sun, and removing them never takes it.

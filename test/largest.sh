@@ -18,6 +18,9 @@ END
 tr -s ' ' < out | diff expected -
 test -s pictures/sun-180-85.png
 
+# This street hides the roof and both balconies, and changes no row.
+"$PROGRAM" "$@" --ground 4 | diff out -
+
 # The limit is on all of the balconies together, so one more sample is refused.
 echo 'c 0,9,0 0.001,9,0 0.001,9.001,0' >> balconies.txt
 code=0
