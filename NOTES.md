@@ -15,6 +15,10 @@ None.
    doesn't leak between a wall's triangles, and a flat surface doesn't shade itself.
 7. Once I give the street's height, a basement doesn't move the street or the shadows on it.
 8. `--ground` never changes a balcony's row.
+9. Each minute counts once: my minutes after are my minutes before, less those lost, plus those
+   gained. `lost-at` covers just the lost ones.
+10. My day's row agrees with the counts that its suns give one at a time, whatever other dates or
+    balconies are asked for.
 
 ## Other rules
 - "Always" means both before and after, under one sun. Each sample is counted once for each sun, and
@@ -39,10 +43,24 @@ None.
 - A face may touch itself, and its edges may cross by about 2 cm, which is taken for rounding. It's
   cut the same way from whichever corner it's listed.
 - A line of either kind of file ends with LF, CR LF or CR.
-- A sun at or below the horizon is refused. One that's given twice is counted twice.
+- A `--sun` or an `--at` that's at or below the horizon is refused. In a day, such a sun lights
+  nothing, even a slope that faces it. A `--sun` that's given twice is counted twice, but a repeated
+  date or time is refused.
+- A date's sun is its center, without refraction, right to 0.05 degrees. Rule 6 is about the shade of
+  the sun as it's worked out.
+- `--utc-offset` needs its sign, and hours and minutes need two digits each. One offset serves all of
+  the dates, and it isn't checked against the longitude.
+- A day runs from 00:00 to 24:00 on the local clock, and the sun at a step's middle stands for the
+  whole step. `lost-at` joins steps that touch, but not across midnight.
+- A balcony has sun in a scene when at least `--lit-share` percent of its samples are lit there. A
+  pixel goes by its own point, so `--lit-share` doesn't change a picture.
+- A day's picture compares totals, so a point that loses an hour and gains another is cream.
+- A day's picture has its key below the view if it's at least 640 pixels wide. The key grows with the
+  width.
 - A balcony's floor is a parallelogram that slopes by 45 degrees at most, and its name is unique. It's
   cut into equal cells, and a sample is 1 cm above the center of each.
-- The `all` row is printed only if there are several suns. Without `--balconies`, nothing is printed.
+- The `all` row is printed only if there are several suns, and never for days. Without `--balconies`,
+  nothing is printed.
 - A picture replaces any of the same name in `--out`. The counts are printed once all are saved.
-- Coordinates are within 1e8 m of the origin. To fit in memory, a picture's sides are at most 8,192
+- Coordinates are within 1e8 m of the origin. To fit in memory, a view's sides are at most 8,192
   pixels, and the balconies have at most 50 million samples in all.
