@@ -3,15 +3,16 @@ import cli
 import io
 import parallel
 import system
+import ./almanac { Almanac, Location }
 import ./balcony { Balcony, Spacing }
+import ./calendar { ClockTime, Date, UtcOffset }
 import ./camera { Camera, FieldOfView, Side }
 import ./cascade { MapSize }
-import ./exposure { Exposure }
 import ./geometry { Vector, max_coordinate }
 import ./mesh { Mesh }
 import ./obj
 import ./picture
-import ./png
+import ./png { Rgb }
 import ./report
 import ./study { Finding, Study }
 import ./sun { Sun }
@@ -24,7 +25,11 @@ data Options {
   after: cli.File,           // all of the buildings as they would be
   eye: Place,                // where the viewer is
   look_at: Place,            // what's in the middle of the picture
-  suns: Suns,                // in degrees from north and from the horizon
+  suns: List<Sun>,           // in degrees from north and from the horizon
+  dates: Dates,              // in place of --sun, from 1950 to 2100
+  site: Location?,           // for --date, in degrees north and east
+  utc_offset: UtcOffset?,    // for --date, the local clock's, as in +05:30
+  times: Times,              // for --date, a time on the local clock
   out: cli.File,             // the folder for the pictures, one for each sun
   ground: Height?,           // the street's height (the lowest face's by default)
   balconies: cli.File?,      // a name and three X,Y,Z corners on each line
@@ -41,11 +46,17 @@ Options is cli.Cli {
   eye as "--eye X,Y,Z"
   look_at as "--look-at X,Y,Z"
   suns as "--sun AZIMUTH,ALTITUDE"
+  dates as "--date YYYY-MM-DD"
+  site as "--site LAT,LON"
+  utc_offset as "--utc-offset OFFSET"
+  times as "--at HH:MM"
   out as "-o --out FOLDER"
   ground as "--ground Z"
 }
 
-type Suns = List<Sun> where it.size > 0, "must be given at least once"
+type Dates = List<Date> where Set.of(it).size == it.size, "has the same date twice"
+
+type Times = List<ClockTime> where Set.of(it).size == it.size, "has the same time twice"
 
 type Height = F64 where it.abs() <= max_coordinate, "must be between -1e8 and 1e8"
 
@@ -63,6 +74,43 @@ Place is FromText {
 
 // Why a run stopped, with the message for the user.
 type Failure = bad_input(Text) | output_lost(Text)
+
+// A sun, with what the table calls it and the name of its picture.
+data NamedSun { sun: Sun, label: Text, file_name: Text }
+
+fn Options.named_suns(self) -> List<NamedSun> {
+  if @suns.is_empty() == @dates.is_empty() {
+    fail Failure.bad_input("give either --sun or --date, and not both")
+  }
+
+  if @dates.is_empty() {
+    if @date_option() is some(name) { fail Failure.bad_input("{name} needs --date") }
+    return @suns.map(sun => {
+      NamedSun { sun, label: "{sun}", file_name: "sun-{sun.azimuth}-{sun.altitude}.png" }
+    })
+  }
+
+  location = @site else fail Failure.bad_input("--date needs --site")
+  utc_offset = @utc_offset else fail Failure.bad_input("--date needs --utc-offset")
+  almanac = Almanac { location, utc_offset }
+  if @times.is_empty() { fail Failure.bad_input("--date needs --at") }
+  @dates.flat_map(date => @times.map(at => sun_of_moment(almanac, date, at)))
+}
+
+// The first option that was given of those that only go with --date.
+fn Options.date_option(self) -> Str? {
+  if @site is not none { return "--site" }
+  if @utc_offset is not none { return "--utc-offset" }
+  if not @times.is_empty() { return "--at" }
+  none
+}
+
+fn sun_of_moment(almanac: Almanac, date: Date, at: ClockTime) -> NamedSun {
+  sun = almanac.sun_at(date, 60 * at.minutes)
+    else fail Failure.bad_input("--at: the sun isn't above the horizon at {at} on {date}")
+  digits = "{at}".replace(":", "")
+  NamedSun { sun, label: "{date}T{at}", file_name: "sun-{date}-{digits}.png" }
+}
 
 fn read_meshes(before: cli.File, after: cli.File) -> (Mesh, Mesh) {
   (before_bytes, after_bytes) = (io.read(before.path()), io.read(after.path())) catch e {
@@ -89,15 +137,27 @@ fn read_balconies(file: cli.File) -> List<Balcony> {
   }
 }
 
-fn save_picture(folder: Path, view: View, sun: Sun, pixels: [Exposure]) {
-  file = png.encode(view.camera.width, view.camera.height, picture.paint(view, sun, pixels))
-  name = "sun-{sun.azimuth}-{sun.altitude}.png"
+fn save_picture(folder: Path, name: Str, width: Side, pixels: [Rgb]) {
+  file = png.encode(width, pixels.size / width, pixels)
   {
     io.make_folders(folder, durable: false)
     io.save("{folder}/{name}", file, durable: false)
   } catch e {
     fail Failure.output_lost(e.unquoted())
   }
+}
+
+// Saves each sun's picture, and returns the table of counts.
+fn study_suns(site: Study, balconies: [Balcony], suns: [NamedSun], folder: Path) -> Text {
+  var findings = List<List<Finding>>()
+  for named in suns {
+    outcome = site.under(named.sun)
+    pixels = picture.paint(site.view, named.sun, outcome.pixels)
+    save_picture(folder, named.file_name, site.view.camera.width, pixels)
+    findings.push(outcome.findings)
+  }
+
+  report.format(balconies, suns.map(named => named.label), findings)
 }
 
 fn run(options: Options) {
@@ -110,6 +170,7 @@ fn run(options: Options) {
     fail Failure.bad_input("--eye has to be above --ground")
   }
 
+  suns = options.named_suns()
   camera = Camera.aimed(
     options.eye.point, options.look_at.point, options.fov, options.width, options.height,
   ) else fail Failure.bad_input("--look-at has to be apart from --eye")
@@ -122,15 +183,9 @@ fn run(options: Options) {
   (before, after) = read_meshes(options.before, options.after)
   view = View(camera, after, options.ground)
   site = Study { before, after, view, samples, map_size: options.map_size }
-  var findings = List<List<Finding>>()
-  for sun in options.suns {
-    outcome = site.under(sun)
-    save_picture(options.out.path(), site.view, sun, outcome.pixels)
-    findings.push(outcome.findings)
-  }
-
+  counts = study_suns(site, balconies, suns, options.out.path())
   if options.balconies is none { return }
-  io.write_stdout(report.format(balconies, options.suns, findings)) catch e {
+  io.write_stdout(counts) catch e {
     fail Failure.output_lost("the counts are incomplete: {e.unquoted()}")
   }
 }

@@ -1,4 +1,5 @@
 // These tests run the real main on a simulated machine.
+import time
 import vectors { vec3 }
 import server/scenarios { CommandResult, read_file_bytes, run_command, write_file }
 
@@ -292,5 +293,131 @@ test "a steep cell of a hillside is refused with advice, and following it works"
     )
     write_file("hill", corners + "f 1 2 3\nf 1 3 4\n")
     expect shadow("hill new --sun 180,45") == CommandResult {}
+  })
+}
+
+// The work replaces a long block with two towers, to the south of five balconies.
+fn redevelop(arguments: Str) -> CommandResult {
+  write_file("chawl", block_text(vec3(-40.0, -5.0, 0.0), vec3(40.0, 5.0, 17.0)))
+  west = block_text(vec3(-20.0, -5.0, 0.0), vec3(-10.0, 5.0, 60.0))
+  write_file("towers", west + block_text(vec3(8.0, -5.0, 0.0), vec3(18.0, 5.0, 60.0)))
+  write_file("five", five_floors)
+  run_command("chawl towers {from_the_north} --balconies five {arguments}")
+}
+
+const five_floors = """
+  low -0.5,14.5,3.5 1.5,14.5,3.5 1.5,16.5,3.5
+  roof -1,20,61 1,20,61 1,22,61
+  mid -0.5,19.5,3 1.5,19.5,3 1.5,21.5,3
+  ramp 3,20,62 5,20,61 5,22,61
+  high -1,20,18 1,20,18 1,22,18
+  """
+
+const from_the_north = "--eye 0,22,6 --look-at 0,0,6 --out out --width 8 --height 5 --spacing 1"
+const mumbai = "--site 19.08,72.88 --utc-offset +05:30"
+
+fn saved_pictures() -> List<Text> {
+  var names = List<Text>()
+  scenarios.main_host().edit_disk(disk => {
+    names = disk.files.keys().filter(name => name.ends_with(".png")).sorted()
+  })
+
+  names
+}
+
+test "--at counts the samples at each moment, in the order given" with scenarios {
+  with_tool(() => {
+    expected = """
+      balcony  sun               samples  always-lit  always-shaded  newly-shaded  newly-lit  texel-cm
+      low      2027-12-21T15:00        4           0              4             0          0       0.2
+      low      2027-12-21T12:30        4           0              0             0          4       0.2
+      low      all                     8           0              4             0          4       0.2
+      roof     2027-12-21T15:00        4           4              0             0          0       1.6
+      roof     2027-12-21T12:30        4           4              0             0          0       1.6
+      roof     all                     8           8              0             0          0       1.6
+      mid      2027-12-21T15:00        4           0              2             2          0       0.2
+      mid      2027-12-21T12:30        4           4              0             0          0       0.2
+      mid      all                     8           4              2             2          0       0.2
+      ramp     2027-12-21T15:00        6           6              0             0          0       1.6
+      ramp     2027-12-21T12:30        6           6              0             0          0       1.6
+      ramp     all                    12          12              0             0          0       1.6
+      high     2027-12-21T15:00        4           0              0             4          0       0.4
+      high     2027-12-21T12:30        4           4              0             0          0       0.2
+      high     all                     8           4              0             4          0       0.4
+
+      """
+    expect redevelop("{mumbai} --date 2027-12-21 --at 15:00 --at 12:30")
+      == CommandResult { stdout: expected }
+    expect saved_pictures() == ["out/sun-2027-12-21-1230.png", "out/sun-2027-12-21-1500.png"]
+  })
+}
+
+test "moments go date by date, from the first year allowed to the last" with scenarios {
+  with_tool(() => {
+    result = redevelop("{mumbai} --at 15:00 --date 2100-12-31 --date 1950-01-01 --at 09:05")
+    expect result.stdout.lines()[1..6].map(row => row.words().list()[1])
+      == ["2100-12-31T15:00", "2100-12-31T09:05", "1950-01-01T15:00", "1950-01-01T09:05", "all"]
+    expect saved_pictures()[0] == "out/sun-1950-01-01-0905.png"
+  })
+}
+
+const mumbai_almanac = Almanac {
+  location: Location { latitude: 19.08, longitude: 72.88 },
+  utc_offset: UtcOffset { minutes: 330 },
+}
+
+const midwinter: Date = time.Date { year: 2027, month: 12, day: 21 }
+
+test "a moment's picture is the one that --sun gives for its sun" with scenarios {
+  sun = mumbai_almanac.sun_at(midwinter, 15 * 3600) else panic("it's afternoon")
+  with_tool(() => {
+    expect redevelop("{mumbai} --date 2027-12-21 --at 15:00 --width 640").exit_code == 0
+    expect redevelop("--sun {sun} --width 640").exit_code == 0
+    expect read_file_bytes("out/sun-2027-12-21-1500.png") is some(file)
+      and read_file_bytes("out/sun-{sun.azimuth}-{sun.altitude}.png") == file
+  })
+}
+
+test "a moment after sunset is refused, and no other moment's picture is saved" with scenarios {
+  (moments, at) = each(
+    ("--date 2027-12-21 --at 12:30 --at 19:00", "19:00"),
+    ("--date 2027-06-21 --date 2027-12-21 --at 18:30", "18:30"),
+  )
+
+  with_tool(() => {
+    expect redevelop("{mumbai} {moments}")
+      == refusal("--at: the sun isn't above the horizon at {at} on 2027-12-21")
+    expect saved_pictures() == []
+  })
+}
+
+test "a bad option for a date is named, and no picture is saved" with scenarios {
+  noon = "{mumbai} --date 2027-12-21 --at 12:00"
+  (arguments, name) = each(
+    ("{noon} --date 2027-02-29", "--date"),
+    ("{noon} --date 2100-02-29", "--date"),
+    ("{noon} --date 1949-12-31", "--date"),
+    ("{noon} --date 2101-01-01", "--date"),
+    ("{noon} --date 2027-6-21", "--date"),
+    ("{noon} --date 2027-06-21 --date 2027-12-21", "--date"),
+    ("{noon} --at 24:00", "--at"),
+    ("{noon} --at 13:00 --at 12:00", "--at"),
+    ("{noon} --site 91,0", "--site"),
+    ("{noon} --utc-offset -12:30", "--utc-offset"),
+    ("{noon} --sun 180,45", "--sun or --date"),
+    (mumbai, "--sun or --date"),
+    ("--date 2027-12-21 --site 19.08,72.88", "--utc-offset"),
+    ("--date 2027-12-21 --utc-offset +05:30", "--site"),
+    ("--sun 180,45 --site 19.08,72.88", "--site"),
+    ("--sun 180,45 --utc-offset +05:30", "--utc-offset"),
+    ("--sun 180,45 --at 12:00", "--at"),
+    ("{noon} --ground 6", "--ground"),
+  )
+
+  with_tool(() => {
+    result = redevelop(arguments)
+    expect result.exit_code == 2 and result.stdout == ""
+    expect result.stderr.lines()[0].contains(name)
+    expect saved_pictures() == []
   })
 }

@@ -2,10 +2,9 @@
 import unicode
 import ./balcony { Balcony }
 import ./study { Finding }
-import ./sun { Sun }
 
-// `findings` has a list for each sun, with an item for each balcony.
-pub fn format(balconies: [Balcony], suns: [Sun], findings: [List<Finding>]) -> Text {
+// `suns` has their labels. `findings` has a list for each sun, with an item for each balcony.
+pub fn format(balconies: [Balcony], suns: [Text], findings: [List<Finding>]) -> Text {
   var rows: List<List<Text>> = [
     [
       "balcony", "sun", "samples", "always-lit", "always-shaded", "newly-shaded", "newly-lit",
@@ -15,7 +14,7 @@ pub fn format(balconies: [Balcony], suns: [Sun], findings: [List<Finding>]) -> T
 
   for i, balcony in balconies {
     by_sun = findings.map(of_sun => of_sun[i])
-    for k, sun in suns { rows.push(row(balcony.name, "{sun}", by_sun[k])) }
+    for k, sun in suns { rows.push(row(balcony.name, sun, by_sun[k])) }
     if suns.size > 1 {
       rows.push(row(balcony.name, "all", Finding.total_of(by_sun)))
     }
