@@ -6,6 +6,9 @@ pub type Date = time.Date where 1950 <= it.year <= 2100, "must be from 1950 to 2
 
 pub const minutes_per_day = 24 * 60
 
+// A day is cut into steps of this many minutes.
+pub type Step = Int where 1 <= it <= 60 and 60 % it == 0, "must be a number that divides 60"
+
 // From 00:00 to 24:00. That's the end of the day, which is printed but never read.
 pub data ClockTime { minutes: Int where 0 <= it <= minutes_per_day }
 

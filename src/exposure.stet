@@ -16,6 +16,14 @@ claim every before: Bool, after: Bool {
     and (classify(before, after) is :newly_lit) == (after and not before)
 }
 
+pub fn Exposure.is_lit_before(self) -> Bool { self is :always_lit | :newly_shaded }
+pub fn Exposure.is_lit_after(self) -> Bool { self is :always_lit | :newly_lit }
+
+claim every before: Bool, after: Bool {
+  classify(before, after).is_lit_before() == before
+    and classify(before, after).is_lit_after() == after
+}
+
 pub data Tally {
   always_lit: Size = 0,
   always_shaded: Size = 0,
