@@ -3,7 +3,7 @@
 // The formulas are from Meeus's Astronomical Algorithms, chapters 12, 13 and 25, and are good to
 // about 0.01 degrees. Parallax and the slowing of the Earth's spin are left out, since each is
 // under 0.003 degrees.
-import ./calendar { Date, UtcOffset }
+import ./calendar { Date, Step, UtcOffset, minutes_per_day }
 import ./sun { Sun }
 
 // In degrees north and east.
@@ -40,6 +40,14 @@ pub fn Almanac.sun_at(self, date: Date, seconds: Int) -> Sun? {
   days = F64(date.day_number()) - epoch + F64(seconds - 60 * @utc_offset.minutes) / 86_400.0
   sun = seen_from(@location, point_under_sun(days))
   if sun.altitude > 0.0 { sun } else { none }
+}
+
+// The sun at the middle of each of a day's steps.
+pub fn Almanac.suns_on(self, date: Date, step: Step) -> List<Sun?> {
+  // The steps make up just the day.
+  claim result.size * step == minutes_per_day
+
+  List.filled_by(minutes_per_day / step, i => @sun_at(date, 60 * step * i + 30 * step))
 }
 
 // Where the sun is overhead, some days after the epoch. The longitude may be off by whole turns.

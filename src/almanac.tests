@@ -44,6 +44,19 @@ test "at a solstice, one pole has the sun all day and the other has none" {
   }
 }
 
+test "a step's sun is at its middle, even where that's half a minute" {
+  almanac = Almanac {
+    location: Location { latitude: 78.22, longitude: 15.63 },
+    utc_offset: UtcOffset { minutes: 60 },
+  }
+
+  midsummer = date_of("2027-06-21")
+  suns = almanac.suns_on(midsummer, 15)
+  expect suns.size == 96 and not suns.has(none)
+  expect suns[0] == almanac.sun_at(midsummer, 7 * 60 + 30)
+  expect suns[95] == almanac.sun_at(midsummer, 23 * 3600 + 52 * 60 + 30)
+}
+
 // Turns a vector about z, by an angle in radians.
 fn spun(v: Vector, angle: F64) -> Vector {
   vec3(v.x * angle.cos() - v.y * angle.sin(), v.x * angle.sin() + v.y * angle.cos(), v.z)

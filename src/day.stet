@@ -1,0 +1,65 @@
+// Follows the sun through a day, and adds up the minutes of sun at each pixel and balcony.
+import ./calendar { Step }
+import ./daylight { Daylight, LitShare }
+import ./exposure { Exposure }
+import ./study { Study }
+import ./sun { Sun }
+
+const pixels_per_job = 1 << 16
+
+// How long one point has the sun.
+pub data Minutes { before: u16 = 0, after: u16 = 0 }
+
+// One balcony's day, and the width in meters of the coarsest texel that it rests on.
+pub data DayFinding { daylight: Daylight, texel_width: F64 }
+
+// What one day shows, for each of the view's pixels and for each balcony.
+pub data DayOutcome { pixels: List<Minutes>, findings: List<DayFinding> }
+
+// What a balcony's counts under one sun say of it. Without a sun, it has none.
+spec fn verdict(site: Study, balcony: Int, sun: Sun?, share: LitShare) -> Exposure {
+  risen = sun else return :always_shaded
+  finding = site.under(risen).findings.get(balcony) else return :always_shaded
+  daylight.judge(finding.tally, share)
+}
+
+// `suns` has an item for each step, which is none if the sun isn't above the horizon.
+pub fn follow(site: Study, suns: [Sun?], step: Step, share: LitShare) -> DayOutcome {
+  claim result.findings.size == site.samples.bounds.size - 1
+
+  // A day agrees with the counts that its suns give one at a time.
+  claim every i, finding in result.findings {
+    finding.daylight == Daylight.of(suns.map(sun => verdict(site, i, sun, share)), step)
+  }
+
+  balcony_count = site.samples.bounds.size - 1
+  var pixels = List.filled(site.view.pixel_count(), Minutes {})
+  var texel_widths = List.filled(balcony_count, 0.0)
+  var by_step = List<List<Exposure>>()
+  for sun in suns {
+    if sun is some(risen) {
+      outcome = site.under(risen)
+      add_step(edit pixels, outcome.pixels, step)
+      for i, edit width in texel_widths { width = max(width, outcome.findings[i].texel_width) }
+      by_step.push(outcome.findings.map(finding => daylight.judge(finding.tally, share)))
+    } else {
+      by_step.push(List.filled(balcony_count, Exposure.always_shaded))
+    }
+  }
+
+  findings = List.filled_by(balcony_count, i => {
+    steps = by_step.map(of_step => of_step[i])
+    DayFinding { daylight: Daylight.of(steps, step), texel_width: texel_widths[i] }
+  })
+
+  DayOutcome { pixels, findings }
+}
+
+fn add_step(edit pixels: [Minutes], exposures: [Exposure], step: Step) {
+  pixels.parallel_chunks(pixels_per_job, (first, edit part) => {
+    for i, edit minutes in part {
+      if exposures[first + i].is_lit_before() { minutes.before += u16(step) }
+      if exposures[first + i].is_lit_after() { minutes.after += u16(step) }
+    }
+  })
+}
