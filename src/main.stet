@@ -5,9 +5,11 @@ import parallel
 import system
 import ./almanac { Almanac, Location }
 import ./balcony { Balcony, Spacing }
-import ./calendar { ClockTime, Date, UtcOffset }
+import ./calendar { ClockTime, Date, Step, UtcOffset }
 import ./camera { Camera, FieldOfView, Side }
 import ./cascade { MapSize }
+import ./day { DayFinding }
+import ./daylight { LitShare }
 import ./geometry { Vector, max_coordinate }
 import ./mesh { Mesh }
 import ./obj
@@ -18,25 +20,30 @@ import ./study { Finding, Study }
 import ./sun { Sun }
 import ./view { View }
 
+const default_step = 10
+const default_lit_share = 25
+
 // Shows the shade that a proposed tower adds or removes. Lengths are in meters, and x is east, y is
 // north and z is up.
 data Options {
-  before: cli.File,          // the buildings as they are, as an OBJ file
-  after: cli.File,           // all of the buildings as they would be
-  eye: Place,                // where the viewer is
-  look_at: Place,            // what's in the middle of the picture
-  suns: List<Sun>,           // in degrees from north and from the horizon
-  dates: Dates,              // in place of --sun, from 1950 to 2100
-  site: Location?,           // for --date, in degrees north and east
-  utc_offset: UtcOffset?,    // for --date, the local clock's, as in +05:30
-  times: Times,              // for --date, a time on the local clock
-  out: cli.File,             // the folder for the pictures, one for each sun
-  ground: Height?,           // the street's height (the lowest face's by default)
-  balconies: cli.File?,      // a name and three X,Y,Z corners on each line
-  spacing: Spacing = 0.1,    // between a balcony's samples
-  width: Side = 1600,        // in pixels
-  height: Side = 1000,       // in pixels
-  fov: FieldOfView = 75.0,   // the picture's width in degrees
+  before: cli.File,  // the buildings as they are, as an OBJ file
+  after: cli.File,  // all of the buildings as they would be
+  eye: Place,  // where the viewer is
+  look_at: Place,  // what's in the middle of the picture
+  suns: List<Sun>,  // in degrees from north and from the horizon
+  dates: Dates,  // in place of --sun, from 1950 to 2100
+  site: Location?,  // for --date, in degrees north and east
+  utc_offset: UtcOffset?,  // for --date, the local clock's, as in +05:30
+  step: Step?,  // in minutes, for a whole day (10 by default)
+  lit_share: LitShare?,  // how much of a balcony has to be lit for it to have sun (25 by default)
+  times: Times,  // for --date, a moment in place of the whole day
+  out: cli.File,  // the folder for the pictures, one for each sun or day
+  ground: Height?,  // the street's height (the lowest face's by default)
+  balconies: cli.File?,  // a name and three X,Y,Z corners on each line
+  spacing: Spacing = 0.1,  // between a balcony's samples
+  width: Side = 1600,  // in pixels
+  height: Side = 1000,  // in pixels
+  fov: FieldOfView = 75.0,  // the picture's width in degrees
   map_size: MapSize = 8192,  // texels along each shadow map's side
 }
 
@@ -49,6 +56,7 @@ Options is cli.Cli {
   dates as "--date YYYY-MM-DD"
   site as "--site LAT,LON"
   utc_offset as "--utc-offset OFFSET"
+  lit_share as "--lit-share PERCENT"
   times as "--at HH:MM"
   out as "-o --out FOLDER"
   ground as "--ground Z"
@@ -78,23 +86,33 @@ type Failure = bad_input(Text) | output_lost(Text)
 // A sun, with what the table calls it and the name of its picture.
 data NamedSun { sun: Sun, label: Text, file_name: Text }
 
-fn Options.named_suns(self) -> List<NamedSun> {
+data Days { almanac: Almanac, dates: List<Date>, step: Step, lit_share: LitShare }
+
+// What the options ask about.
+type Request = suns(List<NamedSun>) | days(Days)
+
+fn Options.request(self) -> Request {
   if @suns.is_empty() == @dates.is_empty() {
     fail Failure.bad_input("give either --sun or --date, and not both")
   }
 
   if @dates.is_empty() {
     if @date_option() is some(name) { fail Failure.bad_input("{name} needs --date") }
-    return @suns.map(sun => {
+    return :suns(@suns.map(sun => {
       NamedSun { sun, label: "{sun}", file_name: "sun-{sun.azimuth}-{sun.altitude}.png" }
-    })
+    }))
   }
 
   location = @site else fail Failure.bad_input("--date needs --site")
   utc_offset = @utc_offset else fail Failure.bad_input("--date needs --utc-offset")
   almanac = Almanac { location, utc_offset }
-  if @times.is_empty() { fail Failure.bad_input("--date needs --at") }
-  @dates.flat_map(date => @times.map(at => sun_of_moment(almanac, date, at)))
+  if @times.is_empty() {
+    (step, lit_share) = (@step else default_step, @lit_share else default_lit_share)
+    return :days(Days { almanac, dates: @dates, step, lit_share })
+  }
+
+  if @day_option() is some(name) { fail Failure.bad_input("{name} can't be given with --at") }
+  :suns(@dates.flat_map(date => @times.map(at => sun_of_moment(almanac, date, at))))
 }
 
 // The first option that was given of those that only go with --date.
@@ -102,6 +120,13 @@ fn Options.date_option(self) -> Str? {
   if @site is not none { return "--site" }
   if @utc_offset is not none { return "--utc-offset" }
   if not @times.is_empty() { return "--at" }
+  @day_option()
+}
+
+// The same, of those that only go with a whole day.
+fn Options.day_option(self) -> Str? {
+  if @step is not none { return "--step" }
+  if @lit_share is not none { return "--lit-share" }
   none
 }
 
@@ -160,6 +185,17 @@ fn study_suns(site: Study, balconies: [Balcony], suns: [NamedSun], folder: Path)
   report.format(balconies, suns.map(named => named.label), findings)
 }
 
+// Returns the table of minutes.
+fn study_days(site: Study, balconies: [Balcony], days: Days) -> Text {
+  var findings = List<List<DayFinding>>()
+  for date in days.dates {
+    outcome = day.follow(site, days.almanac.suns_on(date, days.step), days.step, days.lit_share)
+    findings.push(outcome.findings)
+  }
+
+  report.format_days(balconies, days.dates, findings)
+}
+
 fn run(options: Options) {
   // A viewer who's at or below the street gets a refusal, and no picture.
   claim if options.ground is some(ground) and options.eye.point.z <= ground {
@@ -170,7 +206,7 @@ fn run(options: Options) {
     fail Failure.bad_input("--eye has to be above --ground")
   }
 
-  suns = options.named_suns()
+  request = options.request()
   camera = Camera.aimed(
     options.eye.point, options.look_at.point, options.fov, options.width, options.height,
   ) else fail Failure.bad_input("--look-at has to be apart from --eye")
@@ -183,7 +219,11 @@ fn run(options: Options) {
   (before, after) = read_meshes(options.before, options.after)
   view = View(camera, after, options.ground)
   site = Study { before, after, view, samples, map_size: options.map_size }
-  counts = study_suns(site, balconies, suns, options.out.path())
+  counts = match request {
+    :suns(suns) => study_suns(site, balconies, suns, options.out.path())
+    :days(days) => study_days(site, balconies, days)
+  }
+
   if options.balconies is none { return }
   io.write_stdout(counts) catch e {
     fail Failure.output_lost("the counts are incomplete: {e.unquoted()}")

@@ -392,7 +392,8 @@ test "a moment after sunset is refused, and no other moment's picture is saved" 
 }
 
 test "a bad option for a date is named, and no picture is saved" with scenarios {
-  noon = "{mumbai} --date 2027-12-21 --at 12:00"
+  whole_day = "{mumbai} --date 2027-12-21"
+  noon = "{whole_day} --at 12:00"
   (arguments, name) = each(
     ("{noon} --date 2027-02-29", "--date"),
     ("{noon} --date 2100-02-29", "--date"),
@@ -412,6 +413,19 @@ test "a bad option for a date is named, and no picture is saved" with scenarios 
     ("--sun 180,45 --utc-offset +05:30", "--utc-offset"),
     ("--sun 180,45 --at 12:00", "--at"),
     ("{noon} --ground 6", "--ground"),
+    ("{whole_day} --ground 6", "--ground"),
+    ("{whole_day} --step 7", "--step"),
+    ("{whole_day} --step 0", "--step"),
+    ("{whole_day} --step -10", "--step"),
+    ("{whole_day} --step 120", "--step"),
+    ("{whole_day} --step 7.5", "--step"),
+    ("{whole_day} --lit-share 0", "--lit-share"),
+    ("{whole_day} --lit-share 101", "--lit-share"),
+    ("{whole_day} --lit-share 2.5", "--lit-share"),
+    ("{noon} --step 10", "--step"),
+    ("{noon} --lit-share 25", "--lit-share"),
+    ("--sun 180,45 --step 10", "--step"),
+    ("--sun 180,45 --lit-share 25", "--lit-share"),
   )
 
   with_tool(() => {
@@ -419,5 +433,101 @@ test "a bad option for a date is named, and no picture is saved" with scenarios 
     expect result.exit_code == 2 and result.stdout == ""
     expect result.stderr.lines()[0].contains(name)
     expect saved_pictures() == []
+  })
+}
+
+test "a date gives each balcony's minutes, with the largest net loss first" with scenarios {
+  with_tool(() => {
+    expected = """
+      balcony  date        min-before  min-after  min-lost  min-gained  texel-cm  lost-at
+      high     2027-12-21         650        410       240           0       0.4  09:40-11:40,13:50-15:50
+      roof     2027-12-21         650        650         0           0       1.6  -
+      ramp     2027-12-21         540        540         0           0       1.6  -
+      mid      2027-12-21         330        400       200         270       0.2  09:50-11:40,13:50-15:20
+      low      2027-12-21           0        280         0         280       0.2  -
+
+      """
+    expect redevelop("{mumbai} --date 2027-12-21") == CommandResult { stdout: expected }
+  })
+}
+
+test "dates come in the order given, with their own step and share" with scenarios {
+  with_tool(() => {
+    expected = """
+      balcony  date        min-before  min-after  min-lost  min-gained  texel-cm  lost-at
+      low      2028-02-29         630        390       300          60       0.2  10:00-12:30,13:30-16:00
+      mid      2028-02-29         690        510       180           0       0.2  11:00-12:30,13:30-15:00
+      high     2028-02-29         690        540       150           0       0.4  11:00-12:00,13:30-15:00
+      roof     2028-02-29         690        690         0           0       1.6  -
+      ramp     2028-02-29         600        600         0           0       1.6  -
+      low      2027-05-21         780        780         0           0       0.2  -
+      roof     2027-05-21         780        780         0           0       1.6  -
+      mid      2027-05-21         780        780         0           0       0.2  -
+      ramp     2027-05-21         660        660         0           0       1.6  -
+      high     2027-05-21         780        780         0           0       0.4  -
+
+      """
+    expect redevelop("{mumbai} --date 2028-02-29 --date 2027-05-21 --step 30 --lit-share 100")
+      == CommandResult { stdout: expected }
+  })
+}
+
+test "a site may be south and west, with a clock that's behind UTC" with scenarios {
+  with_tool(() => {
+    expected = """
+      balcony  date        min-before  min-after  min-lost  min-gained  texel-cm  lost-at
+      roof     2027-12-21         765        765         0           0       1.6  -
+      ramp     2027-12-21         645        645         0           0       1.6  -
+      high     2027-12-21         765        765         0           0       0.4  -
+      mid      2027-12-21         675        765         0          90       0.2  -
+      low      2027-12-21         555        675        90         210       0.2  10:45-11:30,13:00-13:45
+
+      """
+    expect redevelop("--site -12.05,-77.04 --utc-offset -05:00 --date 2027-12-21 --step 15")
+      == CommandResult { stdout: expected }
+  })
+}
+
+// The work buries all of one balcony's samples in a slab, and just three quarters of the other's.
+test "a polar day can be lost whole, and a polar night has no sun to lose" with scenarios {
+  with_tool(() => {
+    shed = block_text(vec3(30.0, 0.0, 0.0), vec3(34.0, 4.0, 3.0))
+    lid = block_text(vec3(-1.0, 20.0, 3.9), vec3(1.0, 22.0, 4.1))
+    write_file("shed", shed)
+    write_file("slabs", shed + lid + block_text(vec3(-1.6, 20.4, 4.99), vec3(0.6, 20.6, 5.03)))
+    write_file("two", "quarter -2,20,5 2,20,5 2,21,5\nlid -1,20,4 1,20,4 1,22,4\n")
+    expected = """
+      balcony  date        min-before  min-after  min-lost  min-gained  texel-cm  lost-at
+      lid      2027-06-21        1440          0      1440           0       0.2  00:00-24:00
+      quarter  2027-06-21        1440       1440         0           0       0.2  -
+      quarter  2027-12-21           0          0         0           0       0.0  -
+      lid      2027-12-21           0          0         0           0       0.0  -
+
+      """
+    days = "--site 78.22,15.63 --utc-offset +01:00 --date 2027-06-21 --date 2027-12-21 --step 60"
+    expect run_command("shed slabs {from_the_north} --balconies two {days}")
+      == CommandResult { stdout: expected }
+  })
+}
+
+fn rows_of(result: CommandResult, balcony: Str) -> List<List<Text>> {
+  rows = result.stdout.lines().map(row => row.words().map(word => "{word}"))
+  rows.filter(row => row[0] == balcony)
+}
+
+// The sun is up from 07:10 to 18:02.
+test "a day's row agrees with --at, whatever other dates and balconies are asked for"
+    with scenarios {
+  with_tool(() => {
+    times = List.filled_by(11, i => "--at {(7 + i).zero_pad(2)}:30").join(" ")
+    moments = rows_of(redevelop("{mumbai} --date 2027-12-21 {times}"), "mid")[..11]
+    had_sun = moments.map(row => row[3] != "0" or row[5] != "0")
+    has_sun = moments.map(row => row[3] != "0" or row[6] != "0")
+
+    write_file("one", five_floors.lines()[2])
+    alone = rows_of(redevelop("{mumbai} --date 2027-12-21 --step 60 --balconies one"), "mid")[0]
+    expect alone[2..4] == [had_sun, has_sun].map(hours => "{60 * hours.count(lit => lit)}")[..]
+    together = redevelop("{mumbai} --date 2027-06-21 --date 2027-12-21 --step 60")
+    expect rows_of(together, "mid")[1] == alone
   })
 }
