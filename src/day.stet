@@ -10,6 +10,36 @@ const pixels_per_job = 1 << 16
 // How long one point has the sun.
 pub data Minutes { before: u16 = 0, after: u16 = 0 }
 
+// A difference in whole hours, where 3 stands for 3 or more.
+pub type Hours = Int where 0 <= it <= 3
+
+// What the work does to one point's day.
+pub type Change = no_sun | same_sun | less(Hours) | more(Hours)
+
+pub fn Minutes.change(self) -> Change {
+  claim match result {
+    :no_sun => @before == 0 and @after == 0
+    :same_sun => @before == @after and @before > 0
+    :less(hours) => is_in_band(@before - @after, hours)
+    :more(hours) => is_in_band(@after - @before, hours)
+  }
+
+  gain = Int(@after) - Int(@before)
+  hours = min(gain.abs() / 60, 3)
+  if gain < 0 { return :less(hours) }
+  if gain > 0 { return :more(hours) }
+  if @before == 0 { :no_sun } else { :same_sun }
+}
+
+spec fn is_in_band(minutes: Int, hours: Hours) -> Bool {
+  match hours {
+    0 => 0 < minutes < 60
+    1 => 60 <= minutes < 120
+    2 => 120 <= minutes < 180
+    else => 180 <= minutes
+  }
+}
+
 // One balcony's day, and the width in meters of the coarsest texel that it rests on.
 pub data DayFinding { daylight: Daylight, texel_width: F64 }
 

@@ -7,6 +7,16 @@ import ./geometry { up }
 import ./tracer { jitter }
 import ./view { View }
 
+test "a point's change goes by whole hours, up to three" {
+  (difference, hours) =
+    each((1, 0), (59, 0), (60, 1), (119, 1), (120, 2), (179, 2), (180, 3), (1440, 3))
+  expect Minutes { before: u16(difference), after: 0 }.change() == :less(hours)
+  expect Minutes { before: 0, after: u16(difference) }.change() == :more(hours)
+}
+
+expect Minutes { before: 0, after: 0 }.change() == :no_sun
+expect Minutes { before: 1, after: 1 }.change() == :same_sun
+
 // A random redevelopment, under a few suns with some steps of night among them.
 data Trial {
   before: List<Block>,

@@ -185,11 +185,13 @@ fn study_suns(site: Study, balconies: [Balcony], suns: [NamedSun], folder: Path)
   report.format(balconies, suns.map(named => named.label), findings)
 }
 
-// Returns the table of minutes.
-fn study_days(site: Study, balconies: [Balcony], days: Days) -> Text {
+// Saves each day's picture, and returns the table of minutes.
+fn study_days(site: Study, balconies: [Balcony], days: Days, folder: Path) -> Text {
   var findings = List<List<DayFinding>>()
   for date in days.dates {
     outcome = day.follow(site, days.almanac.suns_on(date, days.step), days.step, days.lit_share)
+    pixels = picture.paint_day(site.view, outcome.pixels)
+    save_picture(folder, "day-{date}.png", site.view.camera.width, pixels)
     findings.push(outcome.findings)
   }
 
@@ -221,7 +223,7 @@ fn run(options: Options) {
   site = Study { before, after, view, samples, map_size: options.map_size }
   counts = match request {
     :suns(suns) => study_suns(site, balconies, suns, options.out.path())
-    :days(days) => study_days(site, balconies, days)
+    :days(days) => study_days(site, balconies, days, options.out.path())
   }
 
   if options.balconies is none { return }

@@ -1,4 +1,5 @@
 // These tests run the real main on a simulated machine.
+import arrays
 import time
 import vectors { vec3 }
 import server/scenarios { CommandResult, read_file_bytes, run_command, write_file }
@@ -448,6 +449,7 @@ test "a date gives each balcony's minutes, with the largest net loss first" with
 
       """
     expect redevelop("{mumbai} --date 2027-12-21") == CommandResult { stdout: expected }
+    expect saved_pictures() == ["out/day-2027-12-21.png"]
   })
 }
 
@@ -469,6 +471,7 @@ test "dates come in the order given, with their own step and share" with scenari
       """
     expect redevelop("{mumbai} --date 2028-02-29 --date 2027-05-21 --step 30 --lit-share 100")
       == CommandResult { stdout: expected }
+    expect saved_pictures() == ["out/day-2027-05-21.png", "out/day-2028-02-29.png"]
   })
 }
 
@@ -529,5 +532,32 @@ test "a day's row agrees with --at, whatever other dates and balconies are asked
     expect alone[2..4] == [had_sun, has_sun].map(hours => "{60 * hours.count(lit => lit)}")[..]
     together = redevelop("{mumbai} --date 2027-06-21 --date 2027-12-21 --step 60")
     expect rows_of(together, "mid")[1] == alone
+  })
+}
+
+// The picture is one pixel, on a street that's raised to the height of a balcony. The table above
+// says that "high" loses 4 hours, "mid" gains 70 minutes, and "low" goes from none to 280.
+test "a day's pixel shows what its own point loses or gains" with scenarios {
+  (x, y, z, color) = each(
+    (0, 21, 18, [120, 12, 36]),
+    (0, 20, 3, [255, 208, 30]),
+    (0, 15, 3, [168, 118, 0]),
+    (0, 21, 61, [246, 238, 222]),
+  )
+
+  with_tool(() => {
+    view = "--eye {x},{y},{z + 1} --look-at {x},{y},{z} --ground {z} --width 1 --height 1"
+    expect redevelop("{mumbai} --date 2027-12-21 {view}").exit_code == 0
+    expect read_file_bytes("out/day-2027-12-21.png")
+      == png.encode(1, 1, [arrays.map(color, c => u8(c))])
+  })
+}
+
+test "a day prints nothing without balconies, or if its picture can't be saved" with scenarios {
+  with_tool(() => {
+    expect shadow("old new {mumbai} --date 2027-12-21 --step 60") == CommandResult {}
+    expect saved_pictures() == ["out/day-2027-12-21.png"]
+    result = shadow("old new {mumbai} --date 2027-12-21 --step 60 --balconies marks --out marks")
+    expect result.exit_code == 3 and result.stdout == ""
   })
 }

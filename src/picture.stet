@@ -1,6 +1,7 @@
 // Colors the street view. What doesn't change is in muted colors, so that what does stands out.
 import parallel
 import vectors { vec3 }
+import ./day { Change, Minutes }
 import ./exposure { Exposure }
 import ./geometry { Vector }
 import ./png { Rgb }
@@ -15,6 +16,28 @@ table color_of(exposure: Exposure) -> Vector {
   :newly_lit     => vec3(255.0, 208.0, 30.0)
 }
 
+// From pale to deep.
+const reds: [Vector; 4] = [
+  vec3(252.0, 184.0, 184.0),
+  vec3(240.0, 112.0, 116.0),
+  vec3(200.0, 40.0, 60.0),
+  vec3(120.0, 12.0, 36.0),
+]
+
+const golds: [Vector; 4] = [
+  vec3(255.0, 240.0, 140.0),
+  vec3(255.0, 208.0, 30.0),
+  vec3(216.0, 160.0, 0.0),
+  vec3(168.0, 118.0, 0.0),
+]
+
+table color_of_change(change: Change) -> Vector {
+  :same_sun    => color_of(:always_lit)
+  :no_sun      => color_of(:always_shaded)
+  :less(hours) => reds[hours]
+  :more(hours) => golds[hours]
+}
+
 const horizon: Vector = vec3(222.0, 233.0, 242.0)
 const zenith: Vector = vec3(112.0, 164.0, 222.0)
 
@@ -26,11 +49,28 @@ pub fn paint(view: View, sun: Sun, exposures: [Exposure]) -> List<Rgb> {
   toward_sun = sun.direction()
   parallel.filled_by(exposures.size, i => {
     surface = view.surface(i) else return to_rgb(sky(view.camera.ray(i % width, i / width)))
-    is_outline = (i % width > 0 and is_break(surface, view.surface(i - 1)))
-      or (i >= width and is_break(surface, view.surface(i - width)))
-    ink = if is_outline { 0.72 } else { 1.0 }
+    ink = if is_outline(view, i, surface) { 0.72 } else { 1.0 }
     to_rgb(color_of(exposures[i]) * (ink * brightness(surface.normal, toward_sun)))
   })
+}
+
+// `minutes` has an item for each of the view's pixels. A darkened shade could pass for a deeper
+// one, so walls aren't dimmed by the way that they face.
+pub fn paint_day(view: View, minutes: [Minutes]) -> List<Rgb> {
+  require minutes.size == view.pixel_count()
+
+  width = view.camera.width
+  parallel.filled_by(minutes.size, i => {
+    surface = view.surface(i) else return to_rgb(sky(view.camera.ray(i % width, i / width)))
+    change = minutes[i].change()
+    ink = if is_outline(view, i, surface) { outline_ink(change) } else { 1.0 }
+    to_rgb(color_of_change(change) * ink)
+  })
+}
+
+// An outline is faint, unless there's no deeper color for it to be taken for.
+fn outline_ink(change: Change) -> F64 {
+  if change is :no_sun | :less(3) | :more(3) { 0.72 } else { 0.9 }
 }
 
 // Lets walls that face different ways be told apart, even when all of them are in the shade.
@@ -39,6 +79,13 @@ fn brightness(normal: Vector, toward_sun: Vector) -> F64 {
 }
 
 fn sky(ray: Vector) -> Vector { horizon.mix(zenith, max(ray.z / ray.length(), 0.0).sqrt()) }
+
+// `surface` is what's seen at pixel `i`.
+inline fn is_outline(view: View, i: Int, surface: Surface) -> Bool {
+  width = view.camera.width
+  (i % width > 0 and is_break(surface, view.surface(i - 1)))
+    or (i >= width and is_break(surface, view.surface(i - width)))
+}
 
 // Whether there's a corner, or a step of over 5 cm, between a pixel and the one beside it.
 fn is_break(surface: Surface, beside: Surface?) -> Bool {

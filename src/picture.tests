@@ -36,3 +36,55 @@ test "each pixel has its own answer's color, whichever way its surface faces" (s
       == if view.surface(i) is none { "sky blue" } else { name_for(exposures[i]) }
   }
 }
+
+// The minutes of a point in each of a day's ten colors: cream, slate, the reds and the golds.
+fn one_of_each() -> List<Minutes> {
+  differences: List<u16> = [30, 90, 150, 600]
+  [Minutes { before: 300, after: 300 }, Minutes {}]
+    + differences.map(lost => Minutes { before: 10 + lost, after: 10 })
+    + differences.map(gained => Minutes { before: 10, after: 10 + gained })
+}
+
+fn swatch(minutes: Minutes) -> Rgb { to_rgb(color_of_change(minutes.change())) }
+
+fn lightness(color: Rgb) -> F64 {
+  0.3 * F64(color[0]) + 0.59 * F64(color[1]) + 0.11 * F64(color[2])
+}
+
+fn distance(a: Rgb, b: Rgb) -> F64 {
+  vec3(F64(a[0]) - F64(b[0]), F64(a[1]) - F64(b[1]), F64(a[2]) - F64(b[2])).length()
+}
+
+test "a day's colors are cream, slate, and reds and golds that go from pale to deep" {
+  colors = one_of_each().map(minutes => swatch(minutes))
+  expect name_of(colors[0]) == "cream" and name_of(colors[1]) == "slate"
+  for [red, green, blue] in colors[2..6] {
+    expect Int(red) - green > 60 and (Int(green) - blue).abs() < 30
+  }
+
+  for [red, green, blue] in colors[6..10] { expect red > green and Int(green) - blue > 90 }
+  for i in [2, 3, 4, 6, 7, 8] {
+    expect lightness(colors[i]) - lightness(colors[i + 1]) > 30.0
+  }
+
+  for i, color in colors {
+    expect colors[..i].all(other => distance(color, other) > 60.0)
+  }
+}
+
+test "a day's pixel has its own shade, whichever way its surface faces" (seed: u32) {
+  var rng = random.new(seed)
+  scene = mesh_of_panels(random_panels(edit rng, up, 9.0, 6))
+  camera = Camera.aimed(jitter(edit rng) * 9.0, up, 120.0, 15, 11) else panic("they're apart")
+  view = View(camera, scene)
+  kinds = one_of_each()
+  minutes = List.filled_by(view.pixel_count(), _ => kinds[rng.below(kinds.size)])
+  for i, color in paint_day(view, minutes) {
+    if view.surface(i) is some(surface) {
+      expect color == swatch(minutes[i]) or is_outline(view, i, surface)
+      expect kinds.min_by(kind => distance(color, swatch(kind))) == minutes[i]
+    } else {
+      expect name_of(color) == "sky blue"
+    }
+  }
+}
