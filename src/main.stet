@@ -11,6 +11,7 @@ import ./cascade { MapSize }
 import ./day { DayFinding }
 import ./daylight { LitShare }
 import ./geometry { Vector, max_coordinate }
+import ./key
 import ./mesh { Mesh }
 import ./obj
 import ./picture
@@ -187,11 +188,12 @@ fn study_suns(site: Study, balconies: [Balcony], suns: [NamedSun], folder: Path)
 
 // Saves each day's picture, and returns the table of minutes.
 fn study_days(site: Study, balconies: [Balcony], days: Days, folder: Path) -> Text {
+  width = site.view.camera.width
   var findings = List<List<DayFinding>>()
   for date in days.dates {
     outcome = day.follow(site, days.almanac.suns_on(date, days.step), days.step, days.lit_share)
-    pixels = picture.paint_day(site.view, outcome.pixels)
-    save_picture(folder, "day-{date}.png", site.view.camera.width, pixels)
+    pixels = picture.paint_day(site.view, outcome.pixels) + key.paint(date, width)
+    save_picture(folder, "day-{date}.png", width, pixels)
     findings.push(outcome.findings)
   }
 

@@ -561,3 +561,17 @@ test "a day prints nothing without balconies, or if its picture can't be saved" 
     expect result.exit_code == 3 and result.stdout == ""
   })
 }
+
+// Looking up from above the towers, every pixel is sky.
+test "a day's picture has its own date's key below the view, if it's wide enough" with scenarios {
+  (width, height) = each((639, 3), (640, 3 + 148))
+  camera = Camera.aimed(vec3(0.0, 0.0, 99.0), vec3(0.0, 1.0, 100.0), 75.0, width, 3)
+    else panic("they're apart")
+  sky = picture.paint_day(View(camera, Mesh {}), List.filled(width * 3, day.Minutes {}))
+  with_tool(() => {
+    view = "--eye 0,0,99 --look-at 0,1,100 --width {width} --height 3"
+    expect redevelop("{mumbai} --date 2027-06-21 --date 2027-12-21 --step 60 {view}").exit_code == 0
+    expect read_file_bytes("out/day-2027-12-21.png")
+      == png.encode(width, height, sky + key.paint(midwinter, width))
+  })
+}

@@ -73,6 +73,10 @@ fn outline_ink(change: Change) -> F64 {
   if change is :no_sun | :less(3) | :more(3) { 0.72 } else { 0.9 }
 }
 
+// The colors that a day's key shows.
+pub fn swatch(change: Change) -> Rgb { to_rgb(color_of_change(change)) }
+pub fn sky_swatch() -> Rgb { to_rgb(horizon.mix(zenith, 0.5)) }
+
 // Lets walls that face different ways be told apart, even when all of them are in the shade.
 fn brightness(normal: Vector, toward_sun: Vector) -> F64 {
   0.86 + 0.08 * normal.dot(toward_sun) + 0.06 * normal.z

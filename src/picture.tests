@@ -45,7 +45,7 @@ fn one_of_each() -> List<Minutes> {
     + differences.map(gained => Minutes { before: 10, after: 10 + gained })
 }
 
-fn swatch(minutes: Minutes) -> Rgb { to_rgb(color_of_change(minutes.change())) }
+fn swatch_for(minutes: Minutes) -> Rgb { swatch(minutes.change()) }
 
 fn lightness(color: Rgb) -> F64 {
   0.3 * F64(color[0]) + 0.59 * F64(color[1]) + 0.11 * F64(color[2])
@@ -56,7 +56,7 @@ fn distance(a: Rgb, b: Rgb) -> F64 {
 }
 
 test "a day's colors are cream, slate, and reds and golds that go from pale to deep" {
-  colors = one_of_each().map(minutes => swatch(minutes))
+  colors = one_of_each().map(minutes => swatch_for(minutes))
   expect name_of(colors[0]) == "cream" and name_of(colors[1]) == "slate"
   for [red, green, blue] in colors[2..6] {
     expect Int(red) - green > 60 and (Int(green) - blue).abs() < 30
@@ -81,8 +81,8 @@ test "a day's pixel has its own shade, whichever way its surface faces" (seed: u
   minutes = List.filled_by(view.pixel_count(), _ => kinds[rng.below(kinds.size)])
   for i, color in paint_day(view, minutes) {
     if view.surface(i) is some(surface) {
-      expect color == swatch(minutes[i]) or is_outline(view, i, surface)
-      expect kinds.min_by(kind => distance(color, swatch(kind))) == minutes[i]
+      expect color == swatch_for(minutes[i]) or is_outline(view, i, surface)
+      expect kinds.min_by(kind => distance(color, swatch_for(kind))) == minutes[i]
     } else {
       expect name_of(color) == "sky blue"
     }
