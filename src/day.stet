@@ -62,11 +62,28 @@ pub fn follow(site: Study, suns: [Sun?], step: Step, share: LitShare) -> DayOutc
     finding.daylight == Daylight.of(suns.map(sun => verdict(site, i, sun, share)), step)
   }
 
+  // If nothing is built or pulled down, nobody loses or gains a minute.
+  claim if identical(site.before, site.after) {
+    every finding in result.findings { finding.daylight.lost == 0 and finding.daylight.gained == 0 }
+  }
+
   balcony_count = site.samples.bounds.size - 1
   var pixels = List.filled(site.view.pixel_count(), Minutes {})
   var texel_widths = List.filled(balcony_count, 0.0)
   var by_step = List<List<Exposure>>()
-  for sun in suns {
+  for at, sun in suns {
+    invariant by_step.size == at and texel_widths.size == balcony_count
+    invariant every k in 0..at {
+      by_step[k].size == balcony_count
+        and every i in 0..balcony_count { by_step[k][i] == verdict(site, i, suns[k], share) }
+    }
+
+    invariant if identical(site.before, site.after) {
+      every of_step in by_step {
+        every answer in of_step { answer is :always_lit | :always_shaded }
+      }
+    }
+
     if sun is some(risen) {
       outcome = site.under(risen)
       add_step(edit pixels, outcome.pixels, step)
@@ -79,6 +96,7 @@ pub fn follow(site: Study, suns: [Sun?], step: Step, share: LitShare) -> DayOutc
 
   findings = List.filled_by(balcony_count, i => {
     steps = by_step.map(of_step => of_step[i])
+    prove steps == suns.map(sun => verdict(site, i, sun, share))
     DayFinding { daylight: Daylight.of(steps, step), texel_width: texel_widths[i] }
   })
 

@@ -206,6 +206,9 @@ fn run(options: Options) {
     fails Failure.bad_input(_) and save_picture never called
   }
 
+  // No picture is saved until the options have been accepted, along with every moment's sun.
+  claim before save_picture(_, _, _, _) { Options.request returned _ }
+
   if options.ground is some(ground) and options.eye.point.z <= ground {
     fail Failure.bad_input("--eye has to be above --ground")
   }

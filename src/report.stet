@@ -57,6 +57,9 @@ pub fn format_days(balconies: [Balcony], dates: [Date], findings: [List<DayFindi
 
 // The findings' positions, from the largest net loss down. Ties keep their order.
 fn worst_first(findings: [DayFinding]) -> List<Int> {
+  // No balcony is left out or listed twice.
+  claim is_permutation(result, range_list(0, findings.size))
+
   List
     .filled_by(findings.size, i => i)
     .sorted_by(i => findings[i].daylight.after - findings[i].daylight.before)
