@@ -25,8 +25,17 @@ def run(before, after, out, shift=0):
     return counts
 
 
-def changed_pixels(path):
-    """Checks the PNG file, and counts its red pixels and its gold ones."""
+def run_day(before, after, out):
+    """Returns the minutes before, after, lost and gained, by balcony."""
+    command = [os.environ["PROGRAM"], before, after, "--balconies", "balconies.txt", "--out", out]
+    command += "--eye 35,-24,9 --look-at -15,6,15 --site 19.08,72.88 --utc-offset +05:30".split()
+    command += "--date 2027-12-21 --step 30".split()
+    lines = subprocess.run(command, check=True, stdout=subprocess.PIPE, text=True).stdout
+    return {row[0]: list(map(int, row[2:6])) for row in map(str.split, lines.splitlines()[1:])}
+
+
+def changed_pixels(path, key_rows=0):
+    """Checks the PNG file, and counts the view's red pixels and its gold ones."""
     file, at, chunks = Path(path).read_bytes(), 8, {}
     assert file[:8] == b"\x89PNG\r\n\x1a\n"
     while at < len(file):
@@ -34,12 +43,12 @@ def changed_pixels(path):
         end = at + 8 + size
         assert struct.unpack_from(">I", file, end)[0] == zlib.crc32(file[at + 4 : end])
         chunks[kind], at = file[at + 8 : end], end + 4
-    assert struct.unpack(">II5B", chunks[b"IHDR"]) == (1600, 1000, 8, 2, 0, 0, 0)
+    assert struct.unpack(">II5B", chunks[b"IHDR"]) == (1600, 1000 + key_rows, 8, 2, 0, 0, 0)
     rows, stride = zlib.decompress(chunks[b"IDAT"]), 1 + 3 * 1600
-    assert len(rows) == 1000 * stride and set(rows[::stride]) == {1}
+    assert len(rows) == (1000 + key_rows) * stride and set(rows[::stride]) == {1}
 
     reds = golds = 0
-    for start in range(0, len(rows), stride):
+    for start in range(0, 1000 * stride, stride):
         red = green = blue = 0
         row = rows[start + 1 : start + stride]
         for r, g, b in zip(row[0::3], row[1::3], row[2::3]):
@@ -72,6 +81,17 @@ assert min(changed_pixels("change/sun-210-40.png")) > 10_000
 
 assert all(kinds[2:] == [0, 0] for kinds in run("after.obj", "after.obj", "same").values())
 assert changed_pixels("same/sun-210-40.png") == (0, 0)
+
+# Over a winter's day, the upper floors lose sun to the tower, and C-102 gains it from the chawl.
+minutes = run_day("before.obj", "after.obj", "change")
+assert len(minutes) == 6
+assert all(after == before - lost + gained for before, after, lost, gained in minutes.values())
+assert minutes["B-502"][2] > 120 and minutes["B-502"][3] == 0
+assert minutes["C-102"][3] > 120 and minutes["C-102"][2] == 0
+assert min(changed_pixels("change/day-2027-12-21.png", key_rows=296)) > 10_000
+
+assert all(kinds[2:] == [0, 0] for kinds in run_day("after.obj", "after.obj", "same").values())
+assert changed_pixels("same/day-2027-12-21.png", key_rows=296) == (0, 0)
 
 # On a map grid, Mumbai is some 2,100 km north of the origin.
 for name in ["before.obj", "after.obj", "balconies.txt"]:
