@@ -2,7 +2,7 @@
 
 Shows the shade that a proposed tower adds or removes. Give it the buildings before and after, a
 viewpoint and some suns. It saves a street view for each sun, and counts what changes on each balcony
-that you mark.
+that you mark. Or give it a date, and it tells each balcony how many minutes of sun it loses, and when.
 
     stet build
     python3 example/neighborhood.py tmp/site    # makes up a street
@@ -22,6 +22,41 @@ sun sees it.** A low sun stretches that, to 4.4 texels along a level floor at 20
 thinner than a texel can be missed, and so can something that all but touches the point: within 1.5
 texels along the light, plus 2 mm of rounding for each kilometer from the viewer. For finer counts,
 put `--eye` near the balcony, or raise `--map-size`. `--help` lists the options.
+
+## A whole day
+`--date` takes the place of `--sun`, and may be repeated. It needs the site, in degrees north and east,
+and the local clock's offset from UTC.
+
+    tmp/main tmp/site/before.obj tmp/site/after.obj --balconies tmp/site/balconies.txt \
+      --eye 35,-24,9 --look-at -15,6,15 --out tmp/pictures \
+      --date 2027-12-21 --site 19.08,72.88 --utc-offset +05:30
+
+    balcony  date        min-before  min-after  min-lost  min-gained  texel-cm  lost-at
+    A-502    2027-12-21         440        250       190           0       3.1  10:10-13:20
+    B-502    2027-12-21         440        250       190           0       1.6  13:10-16:20
+    C-502    2027-12-21         440        360        80           0       1.6  15:00-16:20
+    A-102    2027-12-21         320        250       140          70       3.1  11:00-13:20
+    B-102    2027-12-21         190        250        60         120       1.6  13:10-14:10
+    C-102    2027-12-21         190        360         0         170       1.6  -
+
+A balcony has sun when at least `--lit-share` percent of its samples are lit, which is 25 by default.
+Minutes are lost when it has sun only before, and gained when it has sun only after. Within a date,
+the largest net loss comes first, and ties keep the file's order. `texel-cm` is the coarsest under the
+day's suns, or 0.0 if none rises.
+
+The day is cut into steps of `--step` minutes, which divides 60 and is 10 by default. The sun at a
+step's middle stands for all of it. So **each start or end of sun can be half a step out, and shade
+that's shorter than a step can be missed.** The sun is its center, without refraction, from 1950 to
+2100. It's right to 0.05 degrees, which can move a shadow by 9 cm for each 100 m from what casts it,
+on top of the 1.5 texels.
+
+In tmp/pictures/day-2027-12-21.png, each point is **red** if it has fewer minutes of sun after the
+work, and **gold** if it has more. Each goes from pale to deep, for a difference of under 1 hour,
+under 2, under 3, and 3 or more. With equal minutes it's cream, or slate if they're zero. A key below
+the view says so, and gives the date. It's left off if `--width` is under 640.
+
+To look into one moment, add `--at 15:00`, which may be repeated. That gives the counts and the
+picture that `--sun` would, as sun-2027-12-21-1500.png. Its sun has to be above the horizon.
 
 ## Input
 Lengths are in meters. x is east, y is north and **z is up**, which you may have to choose on export.
@@ -48,7 +83,9 @@ wide, and each of the others is twice as wide as the last (src/cascade.stet). On
 pixel or sample reads are drawn, a strip at a time, on all cores (src/shadow.stet).
 
 On four cores, two scenes of a million triangles take 0.3 s and 170 MB, and 0.1 s for each further
-sun. With the largest picture and maps, and 49 million samples, they take 6 s and 4.7 GB.
+sun. With the largest picture and maps, and 49 million samples, they take 6 s and 4.7 GB. A day
+costs as much as its suns. For a million triangles, December's 65 take 5 s, or 40 s with `--step 1`.
+At the largest sizes, the 11 of `--step 60` take 33 s and 5.6 GB.
 
 ## What's proved
 - Under each sun, a balcony's four counts add up to its number of samples, so none is lost or counted
@@ -67,8 +104,25 @@ sun. With the largest picture and maps, and 49 million samples, they take 6 s an
   "building never gives sun", and the whole rule is only tested.
 - If `--eye` is at or below `--ground`, the run is refused and no picture is saved. Its message and
   exit code, and that a higher eye is accepted, are only tested.
+- In a day, a balcony's minutes after are its minutes before, less those lost, plus those gained.
+  `lost-at` has just the minutes of the lost steps, in order, and joins those that touch. Printing
+  them is only tested.
+- A balcony's minutes and `lost-at` are what its counts come to under each of the day's suns, one at
+  a time, and a step with no sun lights nothing. Working out those suns, the day's `texel-cm` and the
+  order of the rows are only tested.
+- If the two meshes have the same vertices and triangles in the same order, no balcony loses or gains
+  a minute.
+- A point's minutes before and after put it in the right one of a day's ten classes. Adding up its
+  minutes, and coloring the class, are only tested.
+- No picture is saved until the choice of suns, days or moments has been accepted. Which choices are
+  refused is only tested.
 
 ## What's only tested
+- A date's sun is within 0.02 degrees of NREL's worked example, and of a model that solves Kepler's
+  equation, at any site, date and offset (src/almanac.tests).
+- A day's row is the same whatever other dates or balconies are asked for, and agrees with `--at`.
+- A day's shades are far apart, and a wall has just the key's color whichever way it faces. An
+  outline is darker, but still nearest to its own. The key's words and colors are read back.
 - The bound of 1.5 texels, against exact rays (src/tracer.tests). The tracer works out its own texel
   sizes. It judges surfaces at any tilt around shadows' edges, at every map size, at coordinates up
   to 8e7 m and up to 10,000 km along the light. It also judges whole views and sloping balconies.
