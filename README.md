@@ -48,7 +48,7 @@ The day is cut into steps of `--step` minutes, which divides 60 and is 10 by def
 step's middle stands for all of it. So **each start or end of sun can be half a step out, and shade
 that's shorter than a step can be missed.** The sun is its center, without refraction, from 1950 to
 2100. It's right to 0.05 degrees, which can move a shadow by 9 cm for each 100 m from what casts it,
-on top of the 1.5 texels.
+as the sun sees it. That's on top of the 1.5 texels.
 
 In tmp/pictures/day-2027-12-21.png, each point is **red** if it has fewer minutes of sun after the
 work, and **gold** if it has more. Each goes from pale to deep, for a difference of under 1 hour,

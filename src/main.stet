@@ -27,24 +27,24 @@ const default_lit_share = 25
 // Shows the shade that a proposed tower adds or removes. Lengths are in meters, and x is east, y is
 // north and z is up.
 data Options {
-  before: cli.File,  // the buildings as they are, as an OBJ file
-  after: cli.File,  // all of the buildings as they would be
-  eye: Place,  // where the viewer is
-  look_at: Place,  // what's in the middle of the picture
-  suns: List<Sun>,  // in degrees from north and from the horizon
-  dates: Dates,  // in place of --sun, from 1950 to 2100
-  site: Location?,  // for --date, in degrees north and east
-  utc_offset: UtcOffset?,  // for --date, the local clock's, as in +05:30
-  step: Step?,  // in minutes, for a whole day (10 by default)
-  lit_share: LitShare?,  // how much of a balcony has to be lit for it to have sun (25 by default)
-  times: Times,  // for --date, a moment in place of the whole day
-  out: cli.File,  // the folder for the pictures, one for each sun or day
-  ground: Height?,  // the street's height (the lowest face's by default)
-  balconies: cli.File?,  // a name and three X,Y,Z corners on each line
-  spacing: Spacing = 0.1,  // between a balcony's samples
-  width: Side = 1600,  // in pixels
-  height: Side = 1000,  // in pixels
-  fov: FieldOfView = 75.0,  // the picture's width in degrees
+  before: cli.File,          // the buildings as they are, as an OBJ file
+  after: cli.File,           // all of the buildings as they would be
+  eye: Place,                // where the viewer is
+  look_at: Place,            // what's in the middle of the picture
+  suns: List<Sun>,           // in degrees from north and from the horizon
+  dates: Dates,              // in place of --sun, from 1950 to 2100
+  site: Location?,           // for --date, in degrees north and east
+  utc_offset: UtcOffset?,    // for --date, the local clock's, as in +05:30
+  step: Step?,               // in minutes, for a whole day (10 by default)
+  lit_share: LitShare?,      // a balcony has sun if this much is lit (25 by default)
+  times: Times,              // for --date, a moment in place of the whole day
+  out: cli.File,             // the folder for the pictures, one for each sun or day
+  ground: Height?,           // the street's height (the lowest face's by default)
+  balconies: cli.File?,      // a name and three X,Y,Z corners on each line
+  spacing: Spacing = 0.1,    // between a balcony's samples
+  width: Side = 1600,        // in pixels
+  height: Side = 1000,       // in pixels
+  fov: FieldOfView = 75.0,   // the picture's width in degrees
   map_size: MapSize = 8192,  // texels along each shadow map's side
 }
 

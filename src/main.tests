@@ -1,5 +1,4 @@
 // These tests run the real main on a simulated machine.
-import arrays
 import time
 import vectors { vec3 }
 import server/scenarios { CommandResult, read_file_bytes, run_command, write_file }
@@ -549,7 +548,7 @@ test "a day's pixel shows what its own point loses or gains" with scenarios {
     view = "--eye {x},{y},{z + 1} --look-at {x},{y},{z} --ground {z} --width 1 --height 1"
     expect redevelop("{mumbai} --date 2027-12-21 {view}").exit_code == 0
     expect read_file_bytes("out/day-2027-12-21.png")
-      == png.encode(1, 1, [arrays.map(color, c => u8(c))])
+      == png.encode(1, 1, [[u8(color[0]), u8(color[1]), u8(color[2])]])
   })
 }
 
