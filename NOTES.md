@@ -19,6 +19,8 @@ None.
    gained. `lost-at` covers just the lost ones.
 10. My day's row agrees with the counts that its suns give one at a time, whatever other dates or
     balconies are asked for.
+11. Marking the new building changes no count, and no pixel of the view but its own.
+12. With `--mark-new`, every part of a new building that I can see is green, in sun or in shade.
 
 ## Other rules
 - "Always" means both before and after, under one sun. Each sample is counted once for each sun, and
@@ -57,6 +59,16 @@ None.
 - A day's picture compares totals, so a point that loses an hour and gains another is cream.
 - A day's picture has its key below the view if it's at least 640 pixels wide. The key grows with the
   width.
+- In a day's picture, an outline on any red is black. On other colors it's a darker tone of its own.
+- For `--mark-new`, a face isn't new if it's only listed in another way, or if it lies within about
+  2 cm of faces that it replaces. So by rule 2, a mesh that's cut or rounded anew has no green.
+- But a face is new if it shares a new corner with a new face, so a tower is green even where it's
+  flush with the old block. A new corner is one that's over 2 cm from those of the faces replaced.
+- Where a new face and an old one lie in the same place, the green is seen.
+- A level face at just the street's height counts as the street when it's seen from above, and so is
+  never green.
+- The green is the same in sun and in shade, and its outlines are dark green. A day's key has a line
+  for it whenever `--mark-new` is given, even if nothing new is in view.
 - A balcony's floor is a parallelogram that slopes by 45 degrees at most, and its name is unique. It's
   cut into equal cells, and a sample is 1 cm above the center of each.
 - The `all` row is printed only if there are several suns, and never for days. Without `--balconies`,
