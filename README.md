@@ -122,7 +122,8 @@ At the largest sizes, the 11 of `--step 60` take 33 s and 5.6 GB.
   equation, at any site, date and offset (src/almanac.tests).
 - A day's row is the same whatever other dates or balconies are asked for, and agrees with `--at`.
 - A day's shades are far apart, and a wall has just the key's color whichever way it faces. An
-  outline is darker, but still nearest to its own. The key's words and colors are read back.
+  outline on red is far from every color in the key. Any other is darker, but still nearest to its
+  own. The key's words and colors are read back.
 - The bound of 1.5 texels, against exact rays (src/tracer.tests). The tracer works out its own texel
   sizes. It judges surfaces at any tilt around shadows' edges, at every map size, at coordinates up
   to 8e7 m and up to 10,000 km along the light. It also judges whole views and sloping balconies.

@@ -68,9 +68,12 @@ pub fn paint_day(view: View, minutes: [Minutes]) -> List<Rgb> {
   })
 }
 
-// An outline is faint, unless there's no deeper color for it to be taken for.
-fn outline_ink(change: Change) -> F64 {
-  if change is :no_sun | :less(3) | :more(3) { 0.72 } else { 0.9 }
+// A darkened shade could pass for a deeper one. So an outline is faint, unless there's no deeper
+// color for it to be taken for. On red, where balconies have to stand out, it's black.
+table outline_ink(change: Change) -> F64 {
+  :less(_)              => 0.0
+  :no_sun or :more(3)   => 0.72
+  :same_sun or :more(_) => 0.9
 }
 
 // The colors that a day's key shows.

@@ -80,11 +80,21 @@ test "a day's pixel has its own shade, whichever way its surface faces" (seed: u
   kinds = one_of_each()
   minutes = List.filled_by(view.pixel_count(), _ => kinds[rng.below(kinds.size)])
   for i, color in paint_day(view, minutes) {
-    if view.surface(i) is some(surface) {
-      expect color == swatch_for(minutes[i]) or is_outline(view, i, surface)
-      expect kinds.min_by(kind => distance(color, swatch_for(kind))) == minutes[i]
-    } else {
+    surface = view.surface(i) else {
       expect name_of(color) == "sky blue"
+      continue
+    }
+
+    own = swatch_for(minutes[i])
+    if not is_outline(view, i, surface) {
+      expect color == own
+    } else if minutes[i].after < minutes[i].before {
+      // On red, an outline is plain to see, and is far from all that the key has.
+      expect lightness(own) - lightness(color) > 45.0
+      expect kinds.all(kind => distance(color, swatch_for(kind)) > 120.0)
+      expect distance(color, sky_swatch()) > 120.0
+    } else {
+      expect kinds.min_by(kind => distance(color, swatch_for(kind))) == minutes[i]
     }
   }
 }
