@@ -91,7 +91,7 @@ At the largest sizes, the 11 of `--step 60` take 33 s and 5.6 GB.
 - Under each sun, a balcony's four counts add up to its number of samples, so none is lost or counted
   twice. Each count in the `all` row is the sum of its suns'. Placing the samples, matching them with
   their answers and printing the table are only tested.
-- If the two meshes have the same vertices and triangles in the same order, no pixel or sample is
+- If the two meshes have the same vertices and faces in the same order, no pixel or sample is
   newly shaded or newly lit. Listing buildings or a face's corners in another order, and coloring
   the pixels, are only tested.
 - Each lookup reads the texel that holds it, in the finest map that covers it, and is given a strip
@@ -110,7 +110,7 @@ At the largest sizes, the 11 of `--step 60` take 33 s and 5.6 GB.
 - A balcony's minutes and `lost-at` are what its counts come to under each of the day's suns, one at
   a time, and a step with no sun lights nothing. Working out those suns, the day's `texel-cm` and the
   order of the rows are only tested.
-- If the two meshes have the same vertices and triangles in the same order, no balcony loses or gains
+- If the two meshes have the same vertices and faces in the same order, no balcony loses or gains
   a minute.
 - A point's minutes before and after put it in the right one of a day's ten classes. Adding up its
   minutes, and coloring the class, are only tested.

@@ -5,7 +5,15 @@ import ./geometry { Vector }
 // Three positions in a mesh's `vertices`.
 pub type Triangle = [u32; 3]
 
-pub data Mesh { vertices: List<Vector> = [], triangles: List<Triangle> = [] }
+// The triangles start..end, which were cut from one face.
+pub data Polygon { start: Size, end: Size }
+
+// A triangle that's in none of the polygons is a face by itself.
+pub data Mesh {
+  vertices: List<Vector> = [],
+  triangles: List<Triangle> = [],
+  polygons: List<Polygon> = [],
+}
 
 // A triangle's corners, from a mesh's vertices or from a copy of them in another frame.
 pub inline fn corners_of(triangle: Triangle, vertices: [Vector]) -> [Vector; 3] {
@@ -31,9 +39,13 @@ pub fn Mesh.add_face(edit self, corners: [u32]) {
 
   // A face that has no area can't be seen or cast a shadow.
   var outline = flatten(@vertices, in_standard_order(@vertices, corners)) else return
+  start = @triangles.size
   for slack in slacks {
     while @cut_ears(edit outline, slack) {
-      if outline.size < 3 { return }
+      if outline.size < 3 {
+        @polygons.push(Polygon { start, end: @triangles.size })
+        return
+      }
     }
   }
 
