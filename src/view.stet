@@ -12,6 +12,9 @@ const strip_rows = 16
 // How far the bare ground is drawn, in meters from the viewer.
 const ground_reach = 20_000.0
 
+// Two faces in one plane get depths that differ by less than this share, from rounding alone.
+const depth_rounding = 1e-7
+
 // `nearness` is 1 / depth, so it's 0 for the sky. `face` is a position in the view's normals.
 type Pixel { nearness: F64, face: u32 }
 
@@ -20,6 +23,8 @@ pub type View {
   pixels: List<Pixel>,
   // One for each triangle and then one for the ground, all turned toward the eye.
   normals: List<Vector>,
+  // In the same order, whether it's the ground or a face that lies on it.
+  is_street: List<Bool>,
 }
 
 // Meshes often have no street, so level ground is drawn at the height `ground`, or else at their
@@ -67,7 +72,12 @@ pub fn View.new(camera: Camera, mesh: Mesh, ground: F64? = none) -> View {
     }
   })
 
-  View { camera, pixels, normals }
+  is_street = parallel.filled_by(normals.size, face => {
+    corners = corners_of(mesh.triangles.get(face) else return true, mesh.vertices)
+    eye.z > level and corners.all(corner => corner.z == level)
+  })
+
+  View { camera, pixels, normals, is_street }
 }
 
 // The least z of the faces that have an area, or infinity if none has.
@@ -122,4 +132,14 @@ pub inline fn View.surface(self, index: Int) -> Surface? {
     point: @camera.frame.origin + ray * (1.0 / pixel.nearness),
     normal: @normals[pixel.face],
   }
+}
+
+// Says which pixels show `part`, which has some of the scene's faces. The street isn't one of them.
+// Depths are compared, and not faces, since two faces in one place take its pixels by chance.
+pub fn View.pixels_showing(self, part: Mesh) -> List<Bool> {
+  alone = View(@camera, part, ground: F64.infinity())
+  parallel.filled_by(@pixels.size, i => {
+    seen = @pixels[i]
+    alone.pixels[i].nearness > seen.nearness * (1.0 - depth_rounding) and not @is_street[seen.face]
+  })
 }

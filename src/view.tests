@@ -1,7 +1,7 @@
 import random
 import vectors { vec3 }
 import ./blocks { Block, block, mesh_of, random_blocks, trace_ray }
-import ./tracer { Panel, Site, jitter, mesh_of_panels }
+import ./tracer { Panel, Site, first_hit, jitter, mesh_of_panels, random_panels }
 
 fn view_of(scene: [Block], eye: Vector, target: Vector, width: Int, height: Int) -> View {
   View(Camera.aimed(eye, target, 90.0, width, height) else panic("they're apart"), mesh_of(scene))
@@ -124,5 +124,57 @@ test "a level face at just the ground's height is seen whole" (seed: u32, site: 
   expect bare.surface(9 * 19 + 9) is not none
   for i, pixel in bare.pixels {
     if pixel.nearness > 0.0 { expect found.pixels[i] == pixel }
+  }
+}
+
+// The ground cuts through the panels, and hides some of each kind.
+test "a part is shown at just the pixels where a ray meets it first" (seed: u32, site: Site) {
+  var rng = random.new(seed)
+  part = random_panels(edit rng, site.center, 9.0, 3)
+  scene = random_panels(edit rng, site.center, 9.0, 3) + part
+  eye = site.center + jitter(edit rng) * 9.0 + up * 9.1
+  camera = Camera.aimed(eye, site.center, 90.0, 19, 19) else panic("they're apart")
+  view = View(camera, mesh_of_panels(scene), ground: site.center.z)
+  for i, is_shown in view.pixels_showing(mesh_of_panels(part)) {
+    ray = camera.ray(i % 19, i / 19)
+    expect is_shown
+      == (first_hit(part, eye, ray, 0.01) is some(hit)
+        and hit.point.z > site.center.z
+        and first_hit(scene, eye, ray, 0.01) == hit)
+  }
+}
+
+test "a part is shown whole where it's in the same place as another face" (seed: u32, site: Site) {
+  var rng = random.new(seed)
+  along = vec3(1.0 + rng.float(), rng.float(), 0.0) * 9.0
+  low = Panel { corner: site.center, along, across: up * 6.0 }
+  tall = Panel { ..low, across: up * 20.0 }
+  eye = low.at(0.5, 0.5) + low.normal() * 9.0 + jitter(edit rng)
+  camera = Camera.aimed(eye, low.at(0.5, 0.5), 90.0, 19, 19) else panic("they're apart")
+  view = View(camera, mesh_of_panels(each([low, tall], [tall, low])))
+  for i, is_shown in view.pixels_showing(mesh_of_panels([tall])) {
+    expect is_shown == (first_hit([tall], eye, camera.ray(i % 19, i / 19), 0.01) is not none)
+  }
+}
+
+test "a level face is the street if it's at the ground's height, and seen from above" {
+  cases: List<(F64, F64?, Bool)> = [
+    (9.0, 0.0, false),
+    (9.0, none, false),
+    (9.0, -0.1, true),
+    (-9.0, none, true),
+  ]
+
+  slab = mesh_of_panels([
+    Panel {
+      corner: vec3(-4.0, -4.0, 0.0),
+      along: vec3(9.0, 0.0, 0.0),
+      across: vec3(0.0, 9.0, 0.0),
+    },
+  ])
+
+  for (eye_height, ground, is_shown) in cases {
+    camera = Camera.aimed(up * eye_height, up, 90.0, 1, 1) else panic("they're apart")
+    expect View(camera, slab, ground).pixels_showing(slab) == [is_shown]
   }
 }
