@@ -3,6 +3,7 @@ import cli
 import io
 import parallel
 import system
+import ./addition
 import ./almanac { Almanac, Location }
 import ./balcony { Balcony, Spacing }
 import ./calendar { ClockTime, Date, Step, UtcOffset }
@@ -39,6 +40,7 @@ data Options {
   lit_share: LitShare?,      // a balcony has sun if this much is lit (25 by default)
   times: Times,              // for --date, a moment in place of the whole day
   out: cli.File,             // the folder for the pictures, one for each sun or day
+  mark_new: Bool,            // draw the faces that only AFTER has in green
   ground: Height?,           // the street's height (the lowest face's by default)
   balconies: cli.File?,      // a name and three X,Y,Z corners on each line
   spacing: Spacing = 0.1,    // between a balcony's samples
@@ -173,12 +175,22 @@ fn save_picture(folder: Path, name: Str, width: Side, pixels: [Rgb]) {
   }
 }
 
+// Which pixels show the new building, or none if it isn't to be marked.
+type Marks = List<Bool>?
+
 // Saves each sun's picture, and returns the table of counts.
-fn study_suns(site: Study, balconies: [Balcony], suns: [NamedSun], folder: Path) -> Text {
+fn study_suns(
+  site: Study,
+  marks: Marks,
+  balconies: [Balcony],
+  suns: [NamedSun],
+  folder: Path,
+) -> Text {
   var findings = List<List<Finding>>()
   for named in suns {
     outcome = site.under(named.sun)
-    pixels = picture.paint(site.view, named.sun, outcome.pixels)
+    var pixels = picture.paint(site.view, named.sun, outcome.pixels)
+    if marks is some(is_new) { pixels = picture.mark_new(site.view, is_new, pixels) }
     save_picture(folder, named.file_name, site.view.camera.width, pixels)
     findings.push(outcome.findings)
   }
@@ -187,12 +199,14 @@ fn study_suns(site: Study, balconies: [Balcony], suns: [NamedSun], folder: Path)
 }
 
 // Saves each day's picture, and returns the table of minutes.
-fn study_days(site: Study, balconies: [Balcony], days: Days, folder: Path) -> Text {
+fn study_days(site: Study, marks: Marks, balconies: [Balcony], days: Days, folder: Path) -> Text {
   width = site.view.camera.width
   var findings = List<List<DayFinding>>()
   for date in days.dates {
     outcome = day.follow(site, days.almanac.suns_on(date, days.step), days.step, days.lit_share)
-    pixels = picture.paint_day(site.view, outcome.pixels) + key.paint(date, width)
+    var pixels = picture.paint_day(site.view, outcome.pixels)
+    if marks is some(is_new) { pixels = picture.mark_new(site.view, is_new, pixels) }
+    pixels += key.paint(date, width)
     save_picture(folder, "day-{date}.png", width, pixels)
     findings.push(outcome.findings)
   }
@@ -225,10 +239,16 @@ fn run(options: Options) {
 
   (before, after) = read_meshes(options.before, options.after)
   view = View(camera, after, options.ground)
+  marks: Marks = if options.mark_new {
+    view.pixels_showing(addition.new_faces(before, after))
+  } else {
+    none
+  }
+
   site = Study { before, after, view, samples, map_size: options.map_size }
   counts = match request {
-    :suns(suns) => study_suns(site, balconies, suns, options.out.path())
-    :days(days) => study_days(site, balconies, days, options.out.path())
+    :suns(suns) => study_suns(site, marks, balconies, suns, options.out.path())
+    :days(days) => study_days(site, marks, balconies, days, options.out.path())
   }
 
   if options.balconies is none { return }

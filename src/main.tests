@@ -2,6 +2,8 @@
 import time
 import vectors { vec3 }
 import server/scenarios { CommandResult, read_file_bytes, run_command, write_file }
+import ./blocks { Block, trace_ray }
+import ./png_reader { read_pixels }
 
 // A wall that runs east and west, 4 m high. The work moves it from y = -2 to y = -3, and from the
 // west of x = 1 to the east of x = -1.
@@ -105,6 +107,7 @@ test "a bad option is named" with scenarios {
     ("--sun 0,9 --ground -inf", "--ground"),
     ("--sun 0,9 --ground 0,0,0", "--ground"),
     ("--sun 0,9 --ground street", "--ground"),
+    ("--sun 0,9 --mark-new=green", "--mark-new"),
   )
 
   with_tool(() => {
@@ -572,5 +575,141 @@ test "a day's picture has its own date's key below the view, if it's wide enough
     expect redevelop("{mumbai} --date 2027-06-21 --date 2027-12-21 --step 60 {view}").exit_code == 0
     expect read_file_bytes("out/day-2027-12-21.png")
       == png.encode(width, height, sky + key.paint(midwinter, width))
+  })
+}
+
+// A long block hides a neighbor to its south, until two towers take its place.
+fn uncover_neighbor(arguments: Str) -> CommandResult {
+  neighbor = block_text(vec3(-9.0, -30.0, 0.0), vec3(7.0, -20.0, 14.0))
+  towers = block_text(vec3(-20.0, -6.0, 0.0), vec3(-10.0, 6.0, 60.0))
+    + block_text(vec3(8.0, -6.0, 0.0), vec3(18.0, 6.0, 60.0))
+  write_file("hidden", neighbor + block_text(vec3(-40.0, -5.0, 0.0), vec3(40.0, 5.0, 17.0)))
+  write_file("cleared", neighbor)
+  write_file("built", neighbor + towers)
+  write_file("reordered", towers + neighbor)
+  write_file("three", three_floors)
+  run_command("{from_the_north} --width 640 --height 400 --balconies three {arguments}")
+}
+
+const three_floors = """
+  mid -0.5,19.5,3 1.5,19.5,3 1.5,21.5,3
+  behind -2,-19.5,9 0,-19.5,9 0,-17.5,9
+  roof 10,0,60 12,0,60 12,2,60
+  """
+
+fn pixels_of(name: Str) -> List<Rgb> {
+  read_pixels(read_file_bytes("out/{name}.png") else panic("expected a picture"))
+}
+
+fn is_green(color: Rgb) -> Bool { color[1] > color[0] and color[1] > color[2] }
+
+fn expect_green_towers_beside_neighbor(pixels: [Rgb]) {
+  expect is_green(pixels[100 * 640 + 30]) and is_green(pixels[100 * 640 + 610])
+  expect pixels[170 * 640 + 320] == [188, 47, 66] and pixels[170 * 640 + 380] == [226, 218, 204]
+}
+
+test "--mark-new makes the towers green, and not the neighbor that the old block hid"
+    with scenarios {
+  with_tool(() => {
+    expected = """
+      balcony  sun    samples  always-lit  always-shaded  newly-shaded  newly-lit  texel-cm
+      mid      25,35        4           4              0             0          0       0.2
+      behind   25,35        4           0              0             4          0       0.8
+      roof     25,35        4           4              0             0          0       1.6
+
+      """
+    expect uncover_neighbor("hidden built --mark-new --sun 25,35")
+      == CommandResult { stdout: expected }
+    expect_green_towers_beside_neighbor(pixels_of("sun-25-35"))
+  })
+}
+
+test "nothing is green if the work only pulls a building down" with scenarios {
+  with_tool(() => {
+    expected = """
+      balcony  sun    samples  always-lit  always-shaded  newly-shaded  newly-lit  texel-cm
+      mid      20,15        4           4              0             0          0       0.2
+      behind   20,15        4           0              0             0          4       0.4
+      roof     20,15        4           4              0             0          0       1.6
+
+      """
+    expect uncover_neighbor("hidden cleared --mark-new --sun 20,15")
+      == CommandResult { stdout: expected }
+    expect not pixels_of("sun-20-15").any(is_green)
+  })
+}
+
+test "the towers are green under every sun, even if they come first in their file" with scenarios {
+  with_tool(() => {
+    expected = """
+      balcony  sun     samples  always-lit  always-shaded  newly-shaded  newly-lit  texel-cm
+      mid      25,35         4           4              0             0          0       0.2
+      mid      150,42        4           0              0             4          0       0.2
+      mid      all           8           4              0             4          0       0.2
+      behind   25,35         4           0              0             4          0       0.8
+      behind   150,42        4           0              4             0          0       0.8
+      behind   all           8           0              4             4          0       0.8
+      roof     25,35         4           4              0             0          0       1.6
+      roof     150,42        4           4              0             0          0       0.8
+      roof     all           8           8              0             0          0       1.6
+
+      """
+    expect uncover_neighbor("cleared reordered --mark-new --sun 25,35 --sun 150,42")
+      == CommandResult { stdout: expected }
+    (in_sun, in_shade) = (pixels_of("sun-25-35"), pixels_of("sun-150-42"))
+    expect_green_towers_beside_neighbor(in_sun)
+    expect in_shade.map(is_green) == in_sun.map(is_green)
+  })
+}
+
+// Runs with the option and without it, and judges each pixel of the view by a ray.
+fn expect_just_towers_to_be_marked(arguments: Str, name: Str, table_text: Str) {
+  expect uncover_neighbor("hidden built {arguments}") == CommandResult { stdout: table_text }
+  plain = pixels_of(name)
+  expect not plain.any(is_green)
+  expect uncover_neighbor("hidden built {arguments} --mark-new")
+    == CommandResult { stdout: table_text }
+  expect saved_pictures() == ["out/{name}.png"]
+
+  eye = vec3(0.0, 22.0, 6.0)
+  camera = Camera.aimed(eye, vec3(0.0, 0.0, 6.0), 75.0, 640, 400) else panic("they're apart")
+  towers = [-20.0, 8.0].map(x => Block { low: vec3(x, -6.0, 0.0), high: vec3(x + 10.0, 6.0, 60.0) })
+  for i, color in pixels_of(name)[..640 * 400] {
+    is_tower = trace_ray(towers, eye, camera.ray(i % 640, i / 640)) is not none
+    expect if is_tower { is_green(color) } else { color == plain[i] }
+  }
+}
+
+test "marking a day changes the towers' pixels, and no other pixel or row" with scenarios {
+  expected = """
+    balcony  date        min-before  min-after  min-lost  min-gained  texel-cm  lost-at
+    behind   2027-12-21           0          0         0           0       1.6  -
+    roof     2027-12-21         660        660         0           0       1.6  -
+    mid      2027-12-21         330        420       180         270       0.2  10:00-11:30,14:00-15:30
+
+    """
+  with_tool(() => {
+    expect_just_towers_to_be_marked(
+      "{mumbai} --date 2027-12-21 --step 30",
+      "day-2027-12-21",
+      expected,
+    )
+  })
+}
+
+test "marking a moment changes the towers' pixels, and no other pixel or count" with scenarios {
+  expected = """
+    balcony  sun               samples  always-lit  always-shaded  newly-shaded  newly-lit  texel-cm
+    mid      2027-12-21T15:00        4           0              2             2          0       0.2
+    behind   2027-12-21T15:00        4           0              4             0          0       0.8
+    roof     2027-12-21T15:00        4           4              0             0          0       1.6
+
+    """
+  with_tool(() => {
+    expect_just_towers_to_be_marked(
+      "{mumbai} --date 2027-12-21 --at 15:00",
+      "sun-2027-12-21-1500",
+      expected,
+    )
   })
 }

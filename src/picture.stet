@@ -38,6 +38,9 @@ table color_of_change(change: Change) -> Vector {
   :more(hours) => golds[hours]
 }
 
+pub const building_green: Rgb = [40, 170, 84]
+const building_outline: Rgb = [10, 90, 36]
+
 const horizon: Vector = vec3(222.0, 233.0, 242.0)
 const zenith: Vector = vec3(112.0, 164.0, 222.0)
 
@@ -74,6 +77,17 @@ table outline_ink(change: Change) -> F64 {
   :less(_)              => 0.0
   :no_sun or :more(3)   => 0.72
   :same_sun or :more(_) => 0.9
+}
+
+// Paints the new building over a sun's picture or a day's. `is_new` says which pixels show it.
+pub fn mark_new(view: View, is_new: [Bool], colors: [Rgb]) -> List<Rgb> {
+  require is_new.size == view.pixel_count(), colors.size == view.pixel_count()
+
+  parallel.filled_by(colors.size, i => {
+    if not is_new[i] { return colors[i] }
+    is_edge = view.surface(i) is some(surface) and is_outline(view, i, surface)
+    if is_edge { building_outline } else { building_green }
+  })
 }
 
 // The colors that a day's key shows.

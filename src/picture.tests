@@ -7,6 +7,7 @@ import ./tracer { jitter, mesh_of_panels, random_panels }
 fn name_of(color: Rgb) -> Str {
   (red, green, blue) = (Int(color[0]), Int(color[1]), Int(color[2]))
   if red > 2 * green and red > 2 * blue { return "red" }
+  if green > 2 * red and green > 2 * blue { return "green" }
   if red > green > 2 * blue { return "gold" }
   if red > green > blue and 5 * blue > 4 * red { return "cream" }
   if red < green < blue {
@@ -95,6 +96,34 @@ test "a day's pixel has its own shade, whichever way its surface faces" (seed: u
       expect distance(color, sky_swatch()) > 120.0
     } else {
       expect kinds.min_by(kind => distance(color, swatch_for(kind))) == minutes[i]
+    }
+  }
+}
+
+test "the green and its outline are far from each other, from every shade and from the sky" {
+  skies = List.filled_by(11, i => to_rgb(horizon.mix(zenith, F64(i) / 10.0)))
+  shades = one_of_each().map(minutes => swatch_for(minutes))
+    + Exposure.all.map(exposure => to_rgb(color_of(exposure)))
+  for color in skies + shades {
+    expect distance(building_green, color) > 110.0 and distance(building_outline, color) > 110.0
+  }
+
+  expect lightness(building_green) - lightness(building_outline) > 60.0
+}
+
+test "marking turns just the new pixels green, and keeps their outlines" (seed: u32) {
+  var rng = random.new(seed)
+  panels = random_panels(edit rng, up, 9.0, 6)
+  camera = Camera.aimed(jitter(edit rng) * 9.0, up, 120.0, 15, 11) else panic("they're apart")
+  view = View(camera, mesh_of_panels(panels))
+  is_new = view.pixels_showing(mesh_of_panels(panels[..3]))
+  plain = paint_day(view, List.filled(view.pixel_count(), Minutes {}))
+  for i, color in mark_new(view, is_new, plain) {
+    if is_new[i] {
+      expect name_of(color) == "green"
+      expect (color == building_green) == (plain[i] == swatch(:no_sun))
+    } else {
+      expect color == plain[i]
     }
   }
 }
