@@ -9,12 +9,12 @@ import ./png { Rgb }
 // In pixels. A narrower picture has no room for the words.
 const min_width = 640
 
-// The layout is in the font's dots. It has a title, three headings and four lines below them.
+// The layout is in the font's dots. It has a title, three headings and four lines below them, and
+// one more for the new building.
 const margin = 6
 const line_pitch = 11
 const column_pitch = 112
 const swatch_width = 11
-const height = 2 * margin + 5 * line_pitch + font.height
 
 const paper: Rgb = [255, 255, 255]
 const ink: Rgb = [30, 30, 30]
@@ -22,11 +22,13 @@ const ink: Rgb = [30, 30, 30]
 const amounts: [Str; 4] = ["UNDER 1 HOUR", "UNDER 2 HOURS", "UNDER 3 HOURS", "3 HOURS OR MORE"]
 
 // Returns the rows to add below the view, which are none if it's too narrow.
-pub fn paint(date: Date, width: Side) -> List<Rgb> {
+pub fn paint(date: Date, width: Side, marks_new: Bool = false) -> List<Rgb> {
   if width < min_width { return [] }
 
   // The dots grow with the width, so that the words can still be read when it's fitted to a screen.
   dot_size = max(width / 400, 2)
+  last_line = if marks_new { 6 } else { 5 }
+  height = 2 * margin + last_line * line_pitch + font.height
   var strip = Strip { width, dot_size, pixels: List.filled(width * height * dot_size, paper) }
   strip.write(0, 0, "HOW THE WORK CHANGES THE SUN ON {date}")
   strip.write(0, 1, "LESS SUN BY")
@@ -40,6 +42,7 @@ pub fn paint(date: Date, width: Side) -> List<Rgb> {
   strip.explain(2, 2, picture.swatch(:same_sun), "SAME SUN")
   strip.explain(2, 3, picture.swatch(:no_sun), "NO SUN")
   strip.explain(2, 5, picture.sky_swatch(), "SKY")
+  if marks_new { strip.explain(2, 6, picture.building_green, "NEW BUILDING") }
   strip.pixels
 }
 

@@ -53,9 +53,19 @@ test "the key gives the date, and each color beside what it means" {
 }
 
 test "the key is whole rows from a width of 640 up, and is left off below that" (date: Date) {
-  expect paint(date, each(1, 639)).is_empty()
+  marks_new = each(false, true)
+  expect paint(date, each(1, 639), marks_new).is_empty()
   for width in [640, 641, 1199, 1200] {
-    size = paint(date, width).size
+    size = paint(date, width, marks_new).size
     expect size > 0 and size % width == 0
   }
+}
+
+test "marking adds a line for the new building, and leaves the rest of the key as it was" {
+  (width, dot_size) = each((640, 2), (1200, 3), (8192, 20))
+  plain = strip_of(leap_day, width, dot_size)
+  marked = Strip { width, dot_size, pixels: paint(leap_day, width, marks_new: true) }
+  expect marked.colors_for("NEW BUILDING") == [picture.building_green]
+  expect plain.find("NEW BUILDING").is_empty() and not plain.pixels.has(picture.building_green)
+  expect every i, color in plain.pixels { color == paper or marked.pixels[i] == color }
 }

@@ -206,7 +206,7 @@ fn study_days(site: Study, marks: Marks, balconies: [Balcony], days: Days, folde
     outcome = day.follow(site, days.almanac.suns_on(date, days.step), days.step, days.lit_share)
     var pixels = picture.paint_day(site.view, outcome.pixels)
     if marks is some(is_new) { pixels = picture.mark_new(site.view, is_new, pixels) }
-    pixels += key.paint(date, width)
+    pixels += key.paint(date, width, marks_new: marks is not none)
     save_picture(folder, "day-{date}.png", width, pixels)
     findings.push(outcome.findings)
   }

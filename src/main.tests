@@ -694,6 +694,9 @@ test "marking a day changes the towers' pixels, and no other pixel or row" with 
       "day-2027-12-21",
       expected,
     )
+
+    expect pixels_of("day-2027-12-21")[640 * 400..]
+      == key.paint(midwinter, 640, marks_new: true)[..]
   })
 }
 
