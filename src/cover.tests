@@ -1,0 +1,67 @@
+import arrays
+import random { Rng }
+import vectors { vec3 }
+import ./tracer { Panel, Site, jitter }
+
+// A square at any tilt, from 8 to 80 m wide.
+fn random_square(edit rng: Rng, site: Site) -> Panel {
+  along = jitter(edit rng).normalize_or_zero() * (8.0 + 72.0 * rng.float())
+  across = along.cross(jitter(edit rng)).normalize_or_zero() * along.length()
+  Panel { corner: site.center + jitter(edit rng), along, across }
+}
+
+// Cuts it into a grid of cells, and each of those along either diagonal.
+fn tiles_of(edit rng: Rng, panel: Panel) -> List<Shape> {
+  (columns, rows) = (1 + rng.below(8), 1 + rng.below(8))
+  var tiles = List<Shape>()
+  for i in 0..columns * rows {
+    corner = panel.at(F64(i % columns) / F64(columns), F64(i / columns) / F64(rows))
+    cell = Panel { corner, along: panel.along / F64(columns), across: panel.across / F64(rows) }
+    [a, b, c, d] = cell.corners()
+    tiles.extend(if rng.chance(0.5) { [[a, b, c], [a, c, d]] } else { [[a, b, d], [d, c, b]] })
+  }
+
+  tiles
+}
+
+fn rounded(shape: Shape) -> Shape {
+  arrays.map(shape, corner => corner.map(x => (x * 100.0).round() / 100.0))
+}
+
+test "a wall covers itself, however it's cut, and if it's rounded to centimeters" (
+  seed: u32,
+  site: Site,
+) {
+  var rng = random.new(seed)
+  wall = random_square(edit rng, site)
+  cover = Cover.of(tiles_of(edit rng, wall).map(rounded))
+  for tile in tiles_of(edit rng, wall) { expect cover.covers(tile) and cover.covers(rounded(tile)) }
+}
+
+test "a wall with a tile missing doesn't cover the whole" (seed: u32, site: Site) {
+  var rng = random.new(seed)
+  wall = random_square(edit rng, site)
+  var tiles = tiles_of(edit rng, wall)
+  missing = tiles.remove(rng.below(tiles.size))
+  cover = Cover.of(tiles)
+  expect not cover.covers(missing) and tiles.all(tile => cover.covers(tile))
+  expect not tiles_of(edit rng, wall).all(tile => cover.covers(tile))
+}
+
+test "a wall doesn't cover one that's moved by 3 cm" (seed: u32, site: Site) {
+  var rng = random.new(seed)
+  wall = random_square(edit rng, site)
+  way = each(wall.normal(), wall.along, wall.across).normalize_or_zero() * each(0.03, -0.03)
+  cover = Cover.of(tiles_of(edit rng, wall))
+  expect not tiles_of(edit rng, Panel { ..wall, corner: wall.corner + way })
+    .all(tile => cover.covers(tile))
+}
+
+test "a sliver covers nothing past its tip, and a line covers nothing at all" {
+  (start, end) = (vec3(0.0, 0.0, 0.0), vec3(9.0, 0.0, 0.0))
+  sliver = [start, end, vec3(0.0, 0.001, 0.0)]
+  expect Cover.of([sliver]).covers(sliver)
+  expect not Cover.of([sliver]).covers([start, end * 1.01, sliver[2]])
+  expect not Cover.of([[start, end, end * 0.5]]).covers(sliver)
+  expect not Cover.of([]).covers(sliver)
+}
