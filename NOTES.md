@@ -60,10 +60,9 @@ None.
 - A day's picture has its key below the view if it's at least 640 pixels wide. The key grows with the
   width.
 - In a day's picture, an outline on any red is black. On other colors it's a darker tone of its own.
-- For `--mark-new`, a face isn't new if it's only listed in another way, or if it lies within about
-  2 cm of faces that it replaces. So by rule 2, a mesh that's cut or rounded anew has no green.
-- But a face is new if it shares a new corner with a new face, so a tower is green even where it's
-  flush with the old block. A new corner is one that's over 2 cm from those of the faces replaced.
+- For `--mark-new`, a face isn't new if it lies on old faces that it replaces, and those still stand
+  whole, both to within about 2 cm. So by rule 2, a mesh that's only cut or rounded anew has no green.
+  A tower is green where it's flush with a face that's pulled down, even in part.
 - Where a new face and an old one lie in the same place, the green is seen.
 - A level face at just the street's height counts as the street when it's seen from above, and so is
   never green.

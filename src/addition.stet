@@ -1,5 +1,7 @@
 // Finds the new building: the faces that the scene after has, and the scene before doesn't.
 import arrays
+import parallel
+import ./cover { Cover, Shape }
 import ./geometry { Vector }
 import ./mesh { Mesh, Triangle, corners_of }
 
@@ -18,16 +20,34 @@ fn key_of(triangle: Triangle, mesh: Mesh) -> [Spot; 3] {
   spots
 }
 
+// How many times each scene lists one triangle.
+type Listings { before: Size = 0, after: Size = 0 }
+
 // Returns just the new faces of `after`.
 pub fn new_faces(before: Mesh, after: Mesh) -> Mesh {
-  known = Set.of(before.triangles.map(triangle => key_of(triangle, before)))
-  var is_new = after.triangles.map(triangle => not known.has(key_of(triangle, after)))
-
-  // A face is new as a whole, even if an old one was cut into some of the same triangles.
-  for polygon in after.polygons {
-    edit pieces = is_new[polygon.start..polygon.end]
-    if pieces.has(true) { pieces.fill(true) }
+  var listings = Map<[Spot; 3], Listings>()
+  for triangle in before.triangles {
+    listings.get_or_insert(key_of(triangle, before), Listings {}).before += 1
   }
+
+  var is_fresh = List.filled(after.triangles.size, false)
+  for i, triangle in after.triangles {
+    if edit listings.get(key_of(triangle, after)) is some(found) {
+      found.after += 1
+    } else {
+      is_fresh[i] = true
+    }
+  }
+
+  // A wall may only have been cut or rounded in another way. Then the fresh triangles cover all of
+  // it, and those that lie on it aren't new. One that's flush with a wall that's pulled down is.
+  counts = parallel.map(before.triangles, triangle => listings[key_of(triangle, before)])
+  is_gone = counts.map(count => count.after == 0)
+  is_pulled_down = faces_off(cover_of(after, i => is_fresh[i]), before, is_gone)
+
+  // The second side of a wall may have been cut anew, while its first side is as it was.
+  standing = cover_of(before, i => counts[i].after < counts[i].before and not is_pulled_down[i])
+  is_new = faces_off(standing, after, is_fresh)
 
   var added = Mesh { vertices: after.vertices }
   for i, triangle in after.triangles {
@@ -35,4 +55,37 @@ pub fn new_faces(before: Mesh, after: Mesh) -> Mesh {
   }
 
   added
+}
+
+fn cover_of(mesh: Mesh, is_chosen: fn(Int) -> Bool) -> Cover {
+  var shapes = List<Shape>()
+  for i, triangle in mesh.triangles {
+    if is_chosen(i) { shapes.push(corners_of(triangle, mesh.vertices)) }
+  }
+
+  Cover.of(shapes)
+}
+
+// For each triangle, whether its face has a changed part that isn't on the cover.
+fn faces_off(cover: Cover, mesh: Mesh, is_changed: [Bool]) -> List<Bool> {
+  var is_off = parallel.filled_by(mesh.triangles.size, i => {
+    is_changed[i] and not cover.covers(corners_of(mesh.triangles[i], mesh.vertices))
+  })
+
+  // A corner in the middle of an edge can leave a sliver, which says nothing of its face.
+  for polygon in mesh.polygons {
+    if any i in polygon.start..polygon.end {
+      is_off[i] and not is_sliver(corners_of(mesh.triangles[i], mesh.vertices))
+    } {
+      is_off[polygon.start..polygon.end].fill(true)
+    }
+  }
+
+  is_off
+}
+
+fn is_sliver(shape: Shape) -> Bool {
+  [a, b, c] = shape
+  longest = max((b - a).length(), max((c - b).length(), (a - c).length()))
+  (b - a).cross(c - a).length() <= cover.slack * longest
 }

@@ -1,7 +1,9 @@
 import random { Rng }
-import vectors { vec3 }
+import vectors { vec2, vec3 }
 import ./blocks { Block, block, mesh_of, random_blocks }
+import ./geometry { up }
 import ./obj
+import ./tracer { Panel, Site }
 
 fn shapes_of(mesh: Mesh) -> List<[Vector; 3]> {
   mesh.triangles.map(triangle => corners_of(triangle, mesh.vertices))
@@ -55,4 +57,93 @@ test "a storey that has faces of its own leaves the walls below it old" {
   storey = Block { low: vec3(0.0, 0.0, 6.0), high: vec3(9.0, 9.0, 9.0) }
   expect shapes_of(new_faces(mesh_of([house]), mesh_of([house, storey])))
     == shapes_of(mesh_of([storey]))[2..]
+}
+
+// The blocks are turned, and each face is cut into a grid of cells, along either diagonal.
+fn export(edit rng: Rng, blocks: [Block], angle: F64, place: fn(Vector) -> Vector) -> Mesh {
+  var exported = Mesh {}
+  for each_block in blocks {
+    size = each_block.high - each_block.low
+    edges = [vec3(size.x, 0.0, 0.0), vec3(0.0, size.y, 0.0), vec3(0.0, 0.0, size.z)]
+    for side in 0..6 {
+      corner = each_block.low + edges[side % 3] * F64(side / 3)
+      face = Panel { corner, along: edges[(side + 1) % 3], across: edges[(side + 2) % 3] }
+      cuts = 1 + rng.below(3)
+      for cell in 0..cuts * cuts {
+        first = u32(exported.vertices.size)
+        for (u, v) in [(0, 0), (1, 0), (1, 1), (0, 1)] {
+          point = face.at(F64(cell % cuts + u) / F64(cuts), F64(cell / cuts + v) / F64(cuts))
+          turned = point.xy().rotate(vec2(angle.cos(), angle.sin()))
+          exported.vertices.push(place(vec3(turned.x, turned.y, point.z)))
+        }
+
+        for corners in [[[0, 1, 2, 3]], [[0, 1, 3], [1, 2, 3]]][rng.below(2)] {
+          exported.add_face(corners.map(i => first + u32(i)))
+        }
+      }
+    }
+  }
+
+  exported
+}
+
+// The tower stands apart, so that none of it is on an old wall.
+test "a scene that's cut and rounded anew has nothing new but what's built" (
+  seed: u32,
+  site: Site,
+) {
+  var rng = random.new(seed)
+  (kept, angle) = (random_blocks(edit rng, 3), rng.float())
+  before = export(edit rng, kept, angle, point => site.center + point)
+  built = each(List<Block>(), [block(90.0, 0.0, 9.0, 60.0)])
+  after = export(edit rng, kept + built, angle, point => {
+    (site.center + point).map(x => (x * 100.0).round() / 100.0)
+  })
+
+  expect shapes_of(new_faces(before, after)) == shapes_of(after)
+    .filter(shape => (shape[0] - site.center).xy().dot(vec2(angle.cos(), angle.sin())) > 80.0)
+}
+
+test "a wall isn't new for its diagonal, a second side, or a corner in the middle of an edge" {
+  corners = "v 0 0 0\nv 8 0 0\nv 8 0 5\nv 0 0 5\nv 4 0 5\nv 0 0 2\nv 8 0 2\nv 4 0 0\n"
+  ways = [
+    "f 1 2 3 4",
+    "f 1 2 3\nf 1 3 4",
+    "f 1 2 4\nf 2 3 4",
+    "f 1 2 3 4\nf 4 3 2 1",
+    "f 1 2 3 5 4",
+    "f 1 2 3 4 6",
+    "f 1 2 7 3 4",
+    "f 1 8 2 3 4",
+    "f 1 2 7 6\nf 6 7 3 4",
+  ]
+
+  (before, after) = (obj.parse(corners + each(ways)), obj.parse(corners + each(ways)))
+  expect shapes_of(new_faces(before, after))
+    .all(([a, b, c]) => (b - a).cross(c - a).length() == 0.0)
+}
+
+test "a wall that's listed twice isn't new when its two sides are cut differently" {
+  corners = "v 0 0 0\nv 8 0 0\nv 8 0 5\nv 0 0 5\n"
+  before = obj.parse(corners + "f 1 2 3 4\nf 4 3 2 1")
+  after = obj.parse(corners + "f 1 2 3\nf 1 3 4\nf 1 2 4\nf 2 3 4")
+  expect new_faces(before, after).triangles.is_empty()
+}
+
+// The first is a tower with a wall for each storey, and the second has the old block's footprint.
+test "a building is new even where it's flush with one that's pulled down" {
+  chawl = Block { low: vec3(-40.0, -5.0, 0.0), high: vec3(40.0, 5.0, 17.0) }
+  storeys = List.filled_by(9, i => {
+    Block { low: vec3(8.0, -5.0, F64(3 * i + 1)), high: vec3(18.0, 5.0, F64(3 * i + 4)) }
+  })
+
+  after = mesh_of(each(storeys, [Block { low: chawl.low + up, high: chawl.high - up }]))
+  expect new_faces(mesh_of([chawl]), after).triangles == after.triangles
+}
+
+test "a panel is new however thin it is, or close to a wall that stays" {
+  wall = block(0.0, 0.0, 9.0, 9.0)
+  panel = Block { low: vec3(1.0, -0.001, 1.0), high: vec3(1.0 + each(0.001, 5.0), 0.0, 5.0) }
+  expect shapes_of(new_faces(mesh_of([wall]), mesh_of([wall, panel])))
+    == shapes_of(mesh_of([panel]))
 }
