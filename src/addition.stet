@@ -25,13 +25,27 @@ type Listings { before: Size = 0, after: Size = 0 }
 
 // Returns just the new faces of `after`.
 pub fn new_faces(before: Mesh, after: Mesh) -> Mesh {
+  // Nothing is new if all of it was there before, whatever has been pulled down or reordered.
+  spec adds_nothing = every triangle in after.triangles {
+    any earlier in before.triangles { key_of(earlier, before) == key_of(triangle, after) }
+  }
+
+  claim if adds_nothing { result.triangles.is_empty() }
+
   var listings = Map<[Spot; 3], Listings>()
-  for triangle in before.triangles {
+  for i, triangle in before.triangles {
+    invariant every earlier in before.triangles[..i] { listings.has(key_of(earlier, before)) }
+
     listings.get_or_insert(key_of(triangle, before), Listings {}).before += 1
   }
 
   var is_fresh = List.filled(after.triangles.size, false)
   for i, triangle in after.triangles {
+    invariant every earlier in before.triangles { listings.has(key_of(earlier, before)) }
+    invariant if adds_nothing {
+      every fresh in is_fresh { not fresh }
+    }
+
     if edit listings.get(key_of(triangle, after)) is some(found) {
       found.after += 1
     } else {
@@ -51,6 +65,8 @@ pub fn new_faces(before: Mesh, after: Mesh) -> Mesh {
 
   var added = Mesh { vertices: after.vertices }
   for i, triangle in after.triangles {
+    invariant if adds_nothing { added.triangles.is_empty() }
+
     if is_new[i] { added.triangles.push(triangle) }
   }
 
@@ -68,12 +84,20 @@ fn cover_of(mesh: Mesh, is_chosen: fn(Int) -> Bool) -> Cover {
 
 // For each triangle, whether its face has a changed part that isn't on the cover.
 fn faces_off(cover: Cover, mesh: Mesh, is_changed: [Bool]) -> List<Bool> {
+  claim if every changed in is_changed { not changed } {
+    every off in result { not off }
+  }
+
   var is_off = parallel.filled_by(mesh.triangles.size, i => {
     is_changed[i] and not cover.covers(corners_of(mesh.triangles[i], mesh.vertices))
   })
 
   // A corner in the middle of an edge can leave a sliver, which says nothing of its face.
   for polygon in mesh.polygons {
+    invariant if every changed in is_changed { not changed } {
+      every off in is_off { not off }
+    }
+
     if any i in polygon.start..polygon.end {
       is_off[i] and not is_sliver(corners_of(mesh.triangles[i], mesh.vertices))
     } {

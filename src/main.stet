@@ -186,6 +186,15 @@ fn study_suns(
   suns: [NamedSun],
   folder: Path,
 ) -> Text {
+  // The table comes from the study alone, so marking changes no count.
+  claim if succeeds {
+    result == report.format(
+      balconies,
+      suns.map(named => named.label),
+      suns.map(named => site.under(named.sun).findings),
+    )
+  }
+
   var findings = List<List<Finding>>()
   for named in suns {
     outcome = site.under(named.sun)
@@ -200,6 +209,13 @@ fn study_suns(
 
 // Saves each day's picture, and returns the table of minutes.
 fn study_days(site: Study, marks: Marks, balconies: [Balcony], days: Days, folder: Path) -> Text {
+  // The table comes from the study alone, so marking changes no row.
+  claim if succeeds {
+    result == report.format_days(balconies, days.dates, days.dates.map(date => {
+      day.follow(site, days.almanac.suns_on(date, days.step), days.step, days.lit_share).findings
+    }))
+  }
+
   width = site.view.camera.width
   var findings = List<List<DayFinding>>()
   for date in days.dates {

@@ -82,6 +82,12 @@ table outline_ink(change: Change) -> F64 {
 // Paints the new building over a sun's picture or a day's. `is_new` says which pixels show it.
 pub fn mark_new(view: View, is_new: [Bool], colors: [Rgb]) -> List<Rgb> {
   require is_new.size == view.pixel_count(), colors.size == view.pixel_count()
+  claim result.size == colors.size
+
+  // Each of the new building's pixels is green, whatever its light, and no other pixel changes.
+  claim every i, color in result {
+    if is_new[i] { looks_green(color) } else { color == colors[i] }
+  }
 
   parallel.filled_by(colors.size, i => {
     if not is_new[i] { return colors[i] }
@@ -89,6 +95,8 @@ pub fn mark_new(view: View, is_new: [Bool], colors: [Rgb]) -> List<Rgb> {
     if is_edge { building_outline } else { building_green }
   })
 }
+
+spec fn looks_green(color: Rgb) -> Bool { color[1] > 2 * color[0] and color[1] > 2 * color[2] }
 
 // The colors that a day's key shows.
 pub fn swatch(change: Change) -> Rgb { to_rgb(color_of_change(change)) }
