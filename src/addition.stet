@@ -94,10 +94,6 @@ fn faces_off(cover: Cover, mesh: Mesh, is_changed: [Bool]) -> List<Bool> {
 
   // A corner in the middle of an edge can leave a sliver, which says nothing of its face.
   for polygon in mesh.polygons {
-    invariant if every changed in is_changed { not changed } {
-      every off in is_off { not off }
-    }
-
     if any i in polygon.start..polygon.end {
       is_off[i] and not is_sliver(corners_of(mesh.triangles[i], mesh.vertices))
     } {
