@@ -22,6 +22,11 @@ test -s pictures/sun-180-85.png
 # This street hides the roof and both balconies, and changes no row.
 "$PROGRAM" "$@" --ground 4 | diff out -
 
+# Marking the new roof changes no row either. It's above this street, so it changes the picture.
+"$PROGRAM" "$@" --ground 0 --out plain > /dev/null
+"$PROGRAM" "$@" --ground 0 --mark-new | diff out -
+if cmp -s plain/sun-180-85.png pictures/sun-180-85.png; then exit 1; fi
+
 # A day costs as much as its suns, so this one is near the Arctic Circle, and has two. A wall to the
 # south takes both of them from the first balcony.
 printf 'v -2 -2 0\nv 7 -2 0\nv 7 -2 3\nv -2 -2 3\nf 1 2 3 4\n' > wall.obj

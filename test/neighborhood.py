@@ -25,17 +25,17 @@ def run(before, after, out, shift=0):
     return counts
 
 
-def run_day(before, after, out):
+def run_day(before, after, out, *options):
     """Returns the minutes before, after, lost and gained, by balcony."""
     command = [os.environ["PROGRAM"], before, after, "--balconies", "balconies.txt", "--out", out]
     command += "--eye 35,-24,9 --look-at -15,6,15 --site 19.08,72.88 --utc-offset +05:30".split()
-    command += "--date 2027-12-21 --step 30".split()
+    command += "--date 2027-12-21 --step 30".split() + list(options)
     lines = subprocess.run(command, check=True, stdout=subprocess.PIPE, text=True).stdout
     return {row[0]: list(map(int, row[2:6])) for row in map(str.split, lines.splitlines()[1:])}
 
 
-def changed_pixels(path, key_rows=0):
-    """Checks the PNG file, and counts the view's red pixels and its gold ones."""
+def view_pixels(path, key_rows):
+    """Checks the PNG file, and yields the color of each pixel that's above the key."""
     file, at, chunks = Path(path).read_bytes(), 8, {}
     assert file[:8] == b"\x89PNG\r\n\x1a\n"
     while at < len(file):
@@ -47,15 +47,36 @@ def changed_pixels(path, key_rows=0):
     rows, stride = zlib.decompress(chunks[b"IDAT"]), 1 + 3 * 1600
     assert len(rows) == (1000 + key_rows) * stride and set(rows[::stride]) == {1}
 
-    reds = golds = 0
     for start in range(0, 1000 * stride, stride):
         red = green = blue = 0
         row = rows[start + 1 : start + stride]
         for r, g, b in zip(row[0::3], row[1::3], row[2::3]):
             red, green, blue = (red + r) % 256, (green + g) % 256, (blue + b) % 256
-            reds += red > 2 * green
-            golds += green > 2 * blue
+            yield red, green, blue
+
+
+def changed_pixels(path, key_rows=0):
+    """Counts the view's red pixels and its gold ones."""
+    reds = golds = 0
+    for red, green, blue in view_pixels(path, key_rows):
+        reds += red > 2 * green
+        golds += green > 2 * blue
     return reds, golds
+
+
+def green_pixels(folder, key_rows):
+    pixels = view_pixels(f"{folder}/day-2027-12-21.png", key_rows)
+    return [green > max(red, blue) for red, green, blue in pixels]
+
+
+def export_anew(name, copy):
+    """Cuts each quad along its other diagonal, and moves each vertex by 3 mm."""
+    with open(copy, "w") as out:
+        for kind, a, b, c, *rest in map(str.split, Path(name).read_text().splitlines()):
+            if kind == "v":
+                out.write(f"v {float(a) + 0.003:.3f} {b} {c}\n")
+            else:
+                out.write(f"f {a} {b} {rest[0]}\nf {b} {c} {rest[0]}\n")
 
 
 def move_north(name, meters):
@@ -92,6 +113,18 @@ assert min(changed_pixels("change/day-2027-12-21.png", key_rows=296)) > 10_000
 
 assert all(kinds[2:] == [0, 0] for kinds in run_day("after.obj", "after.obj", "same").values())
 assert changed_pixels("same/day-2027-12-21.png", key_rows=296) == (0, 0)
+
+# Marking changes no row, and the only pixels that it changes are the ones that turn green.
+assert run_day("before.obj", "after.obj", "marked", "--mark-new") == minutes
+tower = green_pixels("marked", key_rows=340)
+plain = view_pixels("change/day-2027-12-21.png", key_rows=296)
+marked = view_pixels("marked/day-2027-12-21.png", key_rows=340)
+assert sum(tower) > 100_000 and tower == [old != new for old, new in zip(plain, marked)]
+
+# The tower is still all that's green when no triangle is the same in both files.
+export_anew("before.obj", "exported.obj")
+run_day("exported.obj", "after.obj", "exported", "--mark-new")
+assert green_pixels("exported", key_rows=340) == tower
 
 # On a map grid, Mumbai is some 2,100 km north of the origin.
 for name in ["before.obj", "after.obj", "balconies.txt"]:
