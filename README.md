@@ -28,7 +28,7 @@ put `--eye` near the balcony, or raise `--map-size`. `--help` lists the options.
 and the local clock's offset from UTC.
 
     tmp/main tmp/site/before.obj tmp/site/after.obj --balconies tmp/site/balconies.txt \
-      --eye 35,-24,9 --look-at -15,6,15 --out tmp/pictures \
+      --eye 35,-24,9 --look-at -15,6,15 --out tmp/pictures --mark-new \
       --date 2027-12-21 --site 19.08,72.88 --utc-offset +05:30
 
     balcony  date        min-before  min-after  min-lost  min-gained  texel-cm  lost-at
@@ -52,11 +52,24 @@ as the sun sees it. That's on top of the 1.5 texels.
 
 In tmp/pictures/day-2027-12-21.png, each point is **red** if it has fewer minutes of sun after the
 work, and **gold** if it has more. Each goes from pale to deep, for a difference of under 1 hour,
-under 2, under 3, and 3 or more. With equal minutes it's cream, or slate if they're zero. A key below
-the view says so, and gives the date. It's left off if `--width` is under 640.
+under 2, under 3, and 3 or more. With equal minutes it's cream, or slate if they're zero. With
+`--mark-new`, the tower itself is **green**. A key below the view says so, and gives the date. It's
+left off if `--width` is under 640.
 
 To look into one moment, add `--at 15:00`, which may be repeated. That gives the counts and the
 picture that `--sun` would, as sun-2027-12-21-1500.png. Its sun has to be above the horizon.
+
+## The new building
+`--mark-new` draws the faces that AFTER has and BEFORE doesn't in green, in place of their shade. It
+works for a sun, a moment or a day, and changes no table. The street is never green, and nor is a level
+face at just its height. Sloping terrain that's reshaped is green, like any other new face.
+
+Each face is marked whole or not at all. So **a wall that's made taller is green from the bottom if
+it's one face.** If the added part has faces of its own, just those are green. A face that's made
+smaller is green too, since BEFORE doesn't have it.
+
+The two files needn't list a building in the same way. It may be in another order, cut into other
+faces or rounded differently, so long as its surface is the same to about 2 cm.
 
 ## Input
 Lengths are in meters. x is east, y is north and **z is up**, which you may have to choose on export.
@@ -82,10 +95,11 @@ The shadow maps are squares that face the sun and are centered on the viewer. Th
 wide, and each of the others is twice as wide as the last (src/cascade.stet). Only the parts that some
 pixel or sample reads are drawn, a strip at a time, on all cores (src/shadow.stet).
 
-On four cores, two scenes of a million triangles take 0.3 s and 170 MB, and 0.1 s for each further
+On four cores, two scenes of a million triangles take 0.3 s and 200 MB, and 0.1 s for each further
 sun. With the largest picture and maps, and 49 million samples, they take 6 s and 4.7 GB. A day
 costs as much as its suns. For a million triangles, December's 65 take 5 s, or 40 s with `--step 1`.
-At the largest sizes, the 11 of `--step 60` take 33 s and 5.6 GB.
+At the largest sizes, the 11 of `--step 60` take 33 s and 5.6 GB. `--mark-new` adds 0.4 s to a million
+triangles, or 2 s if none of them is the same in both files.
 
 ## What's proved
 - Under each sun, a balcony's four counts add up to its number of samples, so none is lost or counted
@@ -116,6 +130,11 @@ At the largest sizes, the 11 of `--step 60` take 33 s and 5.6 GB.
   minutes, and coloring the class, are only tested.
 - No picture is saved until the choice of suns, days or moments has been accepted. Which choices are
   refused is only tested.
+- A table is worked out without regard to which pixels are marked. Marking a picture turns each of
+  those pixels green, whatever its light, and leaves every other as it was. Finding the new faces and
+  their pixels is only tested.
+- If each of AFTER's triangles is in BEFORE, no face is new, whatever is pulled down or reordered.
+  Telling that two triangles have the same corners is only tested.
 
 ## What's only tested
 - A date's sun is within 0.02 degrees of NREL's worked example, and of a model that solves Kepler's
@@ -124,6 +143,9 @@ At the largest sizes, the 11 of `--step 60` take 33 s and 5.6 GB.
 - A day's shades are far apart, and a wall has just the key's color whichever way it faces. An
   outline on red is far from every color in the key. Any other is darker, but still nearest to its
   own. The key's words and colors are read back.
+- The green pixels are just those where a ray meets the new building first. It's green where it's flush
+  with an old wall, and a neighbor that's only cut or rounded anew isn't. The green is far from every
+  other color, and keeps its outlines.
 - The bound of 1.5 texels, against exact rays (src/tracer.tests). The tracer works out its own texel
   sizes. It judges surfaces at any tilt around shadows' edges, at every map size, at coordinates up
   to 8e7 m and up to 10,000 km along the light. It also judges whole views and sloping balconies.
