@@ -1,5 +1,4 @@
 // Finds the new building: the faces that the scene after has, and the scene before doesn't.
-import arrays
 import parallel
 import ./cover { Cover, Shape }
 import ./geometry { Vector }
@@ -15,7 +14,8 @@ fn spot_of(point: Vector) -> Spot {
 
 // This is the same however a file numbers or orders a triangle's corners.
 fn key_of(triangle: Triangle, mesh: Mesh) -> [Spot; 3] {
-  var spots = arrays.map(corners_of(triangle, mesh.vertices), corner => spot_of(corner))
+  [a, b, c] = corners_of(triangle, mesh.vertices)
+  var spots = [spot_of(a), spot_of(b), spot_of(c)]
   spots.sort()
   spots
 }

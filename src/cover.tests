@@ -1,4 +1,3 @@
-import arrays
 import random { Rng }
 import vectors { vec3 }
 import ./tracer { Panel, Site, jitter }
@@ -25,7 +24,9 @@ fn tiles_of(edit rng: Rng, panel: Panel) -> List<Shape> {
 }
 
 fn rounded(shape: Shape) -> Shape {
-  arrays.map(shape, corner => corner.map(x => (x * 100.0).round() / 100.0))
+  [a, b, c] =
+    shape.map(corner => corner.map(x => (x * 100.0).round() / 100.0)) else panic("it has three")
+  [a, b, c]
 }
 
 test "a wall covers itself, however it's cut, and if it's rounded to centimeters" (
