@@ -102,39 +102,46 @@ At the largest sizes, the 11 of `--step 60` take 33 s and 5.6 GB. `--mark-new` a
 triangles, or 2 s if none of them is the same in both files.
 
 ## What's proved
-- Under each sun, a balcony's four counts add up to its number of samples, so none is lost or counted
-  twice. Each count in the `all` row is the sum of its suns'. Placing the samples, matching them with
-  their answers and printing the table are only tested.
-- If the two meshes have the same vertices and faces in the same order, no pixel or sample is
-  newly shaded or newly lit. Listing buildings or a face's corners in another order, and coloring
-  the pixels, are only tested.
-- Each lookup reads the texel that holds it, in the finest map that covers it, and is given a strip
-  of that map. A lookup is for a point that's lifted a little off its surface, and its texel is never
-  coarser than the one that the lift was sized for. Working out the point's place on the sun's grid,
-  sorting the lookups into their strips, and drawing and reading a strip are only tested.
+The proofs don't cover reading the files, cutting faces into triangles, printing the tables or saving
+the pictures. Those are only tested, and so is whether the shade falls in the right place.
+
+Under one sun:
+- A balcony's four counts add up to its number of samples, and each count in the `all` row is the sum
+  of its suns'. Placing the samples and matching them with their answers are only tested.
+- Each point, lifted a little off its surface, is given the texel that holds it in the finest map that
+  covers it. The lift is never sized for a finer texel than that one. Working out where the sun sees
+  the point, and drawing and reading that texel, are only tested.
 - A balcony's `texel-cm` is the coarsest of its samples', and in the `all` row, of its suns'. Each
-  sample's own width in centimeters is only tested.
+  sample's own figure is only tested.
 - Drawing part of a triangle into a map never uncovers what was drawn before. That's one step of
   "building never gives sun", and the whole rule is only tested.
+
+In a day:
+- A balcony's minutes and `lost-at` agree with its counts under each of the day's suns, and a step
+  with no sun lights nothing. Working out those suns, the day's `texel-cm` and the order of the rows
+  are only tested.
+- Its minutes after are its minutes before, less those lost, plus those gained. `lost-at` lists just
+  the lost minutes, in order, and joins periods that touch.
+- A point's minutes before and after put it under the right entry of the key, such as "less sun by
+  under 1 hour". Adding up its minutes, and coloring it, are only tested.
+
+If nothing is built:
+- If the two meshes have exactly the same vertices and faces in the same order, no pixel or sample is
+  newly shaded or newly lit, and no balcony loses or gains a minute. Listing them in another order,
+  and coloring the pixels, are only tested. Rounding them differently isn't covered.
+- If each of AFTER's triangles is also in BEFORE, no face counts as new, whatever is pulled down or
+  reordered. Telling that two triangles have the same corners is only tested.
+
+With `--mark-new`:
+- The pixels that were found to show the new building turn green, in sun or in shade. No other pixel
+  of the view changes, and no table depends on which were found. **Finding them is only tested,** so
+  it isn't proved that all of the new building is green. REVIEWS.md has a case where it isn't.
+
+Refusals:
 - If `--eye` is at or below `--ground`, the run is refused and no picture is saved. Its message and
   exit code, and that a higher eye is accepted, are only tested.
-- In a day, a balcony's minutes after are its minutes before, less those lost, plus those gained.
-  `lost-at` has just the minutes of the lost steps, in order, and joins those that touch. Printing
-  them is only tested.
-- A balcony's minutes and `lost-at` are what its counts come to under each of the day's suns, one at
-  a time, and a step with no sun lights nothing. Working out those suns, the day's `texel-cm` and the
-  order of the rows are only tested.
-- If the two meshes have the same vertices and faces in the same order, no balcony loses or gains
-  a minute.
-- A point's minutes before and after put it in the right one of a day's ten classes. Adding up its
-  minutes, and coloring the class, are only tested.
 - No picture is saved until the choice of suns, days or moments has been accepted. Which choices are
   refused is only tested.
-- A table is worked out without regard to which pixels are marked. Marking a picture turns each of
-  those pixels green, whatever its light, and leaves every other as it was. Finding the new faces and
-  their pixels is only tested.
-- If each of AFTER's triangles is in BEFORE, no face is new, whatever is pulled down or reordered.
-  Telling that two triangles have the same corners is only tested.
 
 ## What's only tested
 - A date's sun is within 0.02 degrees of NREL's worked example, and of a model that solves Kepler's
