@@ -716,3 +716,67 @@ test "marking a moment changes the towers' pixels, and no other pixel or count" 
     )
   })
 }
+
+fn is_gold(color: Rgb) -> Bool { color[0] > color[1] and Int(color[1]) > Int(color[2]) + 80 }
+fn is_red(color: Rgb) -> Bool { Int(color[0]) > Int(color[1]) + 50 and color[2] >= color[1] }
+
+fn compare(before: Str, after: Str, floors: Str, arguments: Str) -> CommandResult {
+  write_file("before", before)
+  write_file("after", after)
+  write_file("floors", floors)
+  options = "--out out --width 640 --height 400 --balconies floors --spacing 0.5"
+  run_command("before after {options} {arguments}")
+}
+
+fn house_from(y: F64) -> Text { block_text(vec3(-10.0, y, 0.0), vec3(10.0, 20.0, 15.0)) }
+
+const facing_house = "--eye 0,0,1.6 --look-at 0,10,6"
+
+test "a wall that's rounded by 4 mm has the sun that it had" with scenarios {
+  with_tool(() => {
+    floors = "front -1,6,3 1,6,3 1,8,3\nback -1,22,3 1,22,3 1,24,3\n"
+    expected = """
+      balcony  sun     samples  always-lit  always-shaded  newly-shaded  newly-lit  texel-cm
+      front    180,40       16          16              0             0          0       0.2
+      back     180,40       16           0             16             0          0       0.8
+
+      """
+    expect compare(house_from(9.996), house_from(10.0), floors, "{facing_house} --sun 180,40")
+      == CommandResult { stdout: expected }
+    pixels = pixels_of("sun-180-40")
+    expect pixels[200 * 640 + 320] == [226, 219, 204]
+    expect pixels.count(is_gold) == 0 and pixels.count(is_red) == 0
+  })
+}
+
+test "a wall that's rounded by 4 mm gains no minutes in a day" with scenarios {
+  with_tool(() => {
+    whole_day = "{facing_house} {mumbai} --date 2027-12-21 --step 30"
+    expect compare(house_from(9.996), house_from(10.0), "", whole_day).exit_code == 0
+    pixels = pixels_of("day-2027-12-21")[..640 * 400]
+    expect pixels[200 * 640 + 320] == [246, 238, 222]
+    expect pixels.count(is_gold) == 0 and pixels.count(is_red) == 0
+  })
+}
+
+// Runs with --mark-new, where the work shades a balcony to the north, and returns the picture.
+fn marked_from_the_south(before: Str, after: Str) -> List<Rgb> {
+  expected = """
+    balcony  sun     samples  always-lit  always-shaded  newly-shaded  newly-lit  texel-cm
+    north    150,40       16           0              0            16          0       1.6
+
+    """
+  options = "--eye 0,-60,10 --look-at 0,0,20 --sun 150,40 --mark-new"
+  expect compare(before, after, "north -30,40,3 -28,40,3 -28,42,3", options)
+    == CommandResult { stdout: expected }
+  pixels_of("sun-150-40")
+}
+
+test "a tower that's 3 cm behind an old wall is green above it, and hidden by it" with scenarios {
+  with_tool(() => {
+    chawl = block_text(vec3(-20.0, 0.0, 0.0), vec3(20.0, 10.0, 12.0))
+    tower = block_text(vec3(-10.0, 0.03, 0.0), vec3(10.0, 8.0, 40.0))
+    pixels = marked_from_the_south(chawl, chawl + tower)
+    expect is_green(pixels[200 * 640 + 320]) and pixels[300 * 640 + 320] == [224, 217, 202]
+  })
+}
