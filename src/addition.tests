@@ -1,9 +1,10 @@
 import random { Rng }
 import vectors { vec2, vec3 }
 import ./blocks { Block, block, mesh_of, random_blocks }
+import ./exports { cut_up, obj_text, sides_of, to_centimeters, turned }
 import ./geometry { up }
 import ./obj
-import ./tracer { Panel, Site }
+import ./tracer { Site }
 
 fn shapes_of(mesh: Mesh) -> List<[Vector; 3]> {
   mesh.triangles.map(triangle => corners_of(triangle, mesh.vertices))
@@ -61,30 +62,7 @@ test "a storey that has faces of its own leaves the walls below it old" {
 
 // The blocks are turned, and each face is cut into a grid of cells, along either diagonal.
 fn export(edit rng: Rng, blocks: [Block], angle: F64, place: fn(Vector) -> Vector) -> Mesh {
-  var exported = Mesh {}
-  for each_block in blocks {
-    size = each_block.high - each_block.low
-    edges = [vec3(size.x, 0.0, 0.0), vec3(0.0, size.y, 0.0), vec3(0.0, 0.0, size.z)]
-    for side in 0..6 {
-      corner = each_block.low + edges[side % 3] * F64(side / 3)
-      face = Panel { corner, along: edges[(side + 1) % 3], across: edges[(side + 2) % 3] }
-      cuts = 1 + rng.below(3)
-      for cell in 0..cuts * cuts {
-        first = u32(exported.vertices.size)
-        for (u, v) in [(0, 0), (1, 0), (1, 1), (0, 1)] {
-          point = face.at(F64(cell % cuts + u) / F64(cuts), F64(cell / cuts + v) / F64(cuts))
-          turned = point.xy().rotate(vec2(angle.cos(), angle.sin()))
-          exported.vertices.push(place(vec3(turned.x, turned.y, point.z)))
-        }
-
-        for corners in [[[0, 1, 2, 3]], [[0, 1, 3], [1, 2, 3]]][rng.below(2)] {
-          exported.add_face(corners.map(i => first + u32(i)))
-        }
-      }
-    }
-  }
-
-  exported
+  obj.parse(obj_text(cut_up(edit rng, sides_of(blocks)), point => place(turned(point, angle))))
 }
 
 // The tower stands apart, so that none of it is on an old wall.
@@ -96,9 +74,7 @@ test "a scene that's cut and rounded anew has nothing new but what's built" (
   (kept, angle) = (random_blocks(edit rng, 3), rng.float())
   before = export(edit rng, kept, angle, point => site.center + point)
   built = each(List<Block>(), [block(90.0, 0.0, 9.0, 60.0)])
-  after = export(edit rng, kept + built, angle, point => {
-    (site.center + point).map(x => (x * 100.0).round() / 100.0)
-  })
+  after = export(edit rng, kept + built, angle, point => to_centimeters(site.center + point))
 
   expect shapes_of(new_faces(before, after)) == shapes_of(after)
     .filter(shape => (shape[0] - site.center).xy().dot(vec2(angle.cos(), angle.sin())) > 80.0)

@@ -1,9 +1,13 @@
 // These tests run the real main on a simulated machine.
+import random { Rng }
 import time
 import vectors { vec3 }
 import server/scenarios { CommandResult, read_file_bytes, run_command, write_file }
-import ./blocks { Block, trace_ray }
+import ./blocks { Block, block, random_blocks, trace_ray }
+import ./exports { Face, cut_up, obj_text, point_text, sides_of, to_centimeters, turned }
+import ./geometry { up }
 import ./png_reader { read_pixels }
+import ./tracer { Panel, Site, jitter }
 
 // A wall that runs east and west, 4 m high. The work moves it from y = -2 to y = -3, and from the
 // west of x = 1 to the east of x = -1.
@@ -778,5 +782,98 @@ test "a tower that's 3 cm behind an old wall is green above it, and hidden by it
     tower = block_text(vec3(-10.0, 0.03, 0.0), vec3(10.0, 8.0, 40.0))
     pixels = marked_from_the_south(chawl, chawl + tower)
     expect is_green(pixels[200 * 640 + 320]) and pixels[300 * 640 + 320] == [224, 217, 202]
+  })
+}
+
+// Where a drawn scene is put. BEFORE has it up to 1 cm from there, and AFTER rounds it to
+// centimeters, so the files differ by under 2 cm.
+data Survey { center: Vector, angle: F64, error: Vector }
+
+fn Survey.new(edit rng: Rng, site: Site) -> Survey {
+  error = jitter(edit rng).normalize_or_zero() * (0.01 * rng.float())
+  Survey { center: site.center + jitter(edit rng), angle: 7.0 * rng.float(), error }
+}
+
+fn Survey.place(self, point: Vector) -> Vector { @center + turned(point, @angle) }
+
+// What a run shows. `lost` and `gained` add up the changed pixels and the changed samples.
+data Changes { lost: Int = 0, gained: Int = 0, green: Int = 0 }
+
+// The viewer is near the origin, where the maps are finest, and looks north. One balcony is on the
+// roof of `house`, and one is in the yard behind it.
+fn Survey.changes(self, before: [Face], after: [Face], sun: Sun, options: Str = "") -> Changes {
+  floors = [("roof", vec3(-2.0, 4.0, 3.0)), ("yard", vec3(-2.0, 9.0, 0.0))].map(((name, start)) => {
+    corners = [start, start + vec3(4.0, 0.0, 0.0), start + vec3(4.0, 3.0, 0.0)]
+    "{name} " + corners.map(corner => point_text(@place(corner))).join(" ")
+  })
+
+  (eye, target) = (@place(vec3(1.0, -1.0, 6.0)), @place(vec3(0.0, 4.0, 2.0)))
+  azimuth = (sun.azimuth - @angle.to_degrees() + 720.0) % 360.0
+  result = compare(
+    obj_text(before, point => @place(point) + @error),
+    obj_text(after, point => to_centimeters(@place(point))),
+    floors.join("\n"),
+    "--eye {point_text(eye)} --look-at {point_text(target)} --width 24 --height 16 "
+      + "--sun {azimuth},{sun.altitude} {options}",
+  )
+
+  expect result.exit_code == 0
+  pixels = pixels_of("sun-{azimuth}-{sun.altitude}")
+  rows = rows_of(result, "roof") + rows_of(result, "yard")
+  counts = rows.map(row => row[2..7].map(word => word.to_int() else panic("it's a count")))
+  Changes {
+    lost: pixels.count(is_red) + counts.sum(row => row[3]),
+    gained: pixels.count(is_gold) + counts.sum(row => row[4]),
+    green: pixels.count(is_green),
+  }
+}
+
+const house = Block { low: vec3(-3.0, 3.0, 0.0), high: vec3(3.0, 8.0, 3.0) }
+
+// Every other one all but grazes a wall, where the least step in it casts a long shadow.
+fn random_sun(edit rng: Rng) -> Sun {
+  grazing = 90.0 * F64(1 + rng.below(3)) + 0.4 * rng.float() - 0.2
+  azimuth = if rng.chance(0.5) { grazing } else { 360.0 * rng.float() }
+  Sun { azimuth, altitude: F64(1 + rng.below(90)) }
+}
+
+type Work = nothing | building | pulling_down
+
+test "however the files cut and round what stays, only what's built or pulled down changes sun" (
+  seed: u32,
+  site: Site,
+  work: Work,
+) with scenarios {
+  var rng = random.new(seed)
+  (survey, sun) = (Survey(edit rng, site), random_sun(edit rng))
+  kept = [house] + random_blocks(edit rng, 2)
+
+  // One of them is flush with the house's front, and overlaps it.
+  others = [block(1.0, 3.0, 4.0, 9.0)] + random_blocks(edit rng, 2)
+  before = cut_up(edit rng, sides_of(if work is :pulling_down { kept + others } else { kept }))
+  after = cut_up(edit rng, sides_of(if work is :building { kept + others } else { kept }))
+  with_tool(() => {
+    changes = survey.changes(before, after, sun)
+    expect changes.lost == 0 or work is :building
+    expect changes.gained == 0 or work is :pulling_down
+  })
+}
+
+// Each file's wall has a part that the other's lacks, so no face of one lies wholly on the other.
+test "the part of a wall that's in both files keeps its sun, unless it's moved by over 2 cm" (
+  seed: u32,
+  site: Site,
+  is_moved: Bool,
+) with scenarios {
+  var rng = random.new(seed)
+  survey = Survey(edit rng, site)
+  low = Panel { corner: vec3(-90.0, 3.0, -20.0), along: vec3(180.0, 0.0, 0.0), across: up * 40.0 }
+  corner = vec3(-30.0, if is_moved { 3.04 } else { 3.0 }, -20.0)
+  tall = Panel { corner, along: vec3(60.0, 0.0, 0.0), across: up * 90.0 }
+  (before, after) = (cut_up(edit rng, [low], 2), cut_up(edit rng, [tall], 2))
+  sun = Sun { azimuth: 150.0 + 60.0 * rng.float(), altitude: F64(1 + rng.below(45)) }
+  with_tool(() => {
+    expect survey.changes(before, after, sun)
+      == Changes { gained: if is_moved { 24 * 16 } else { 0 } }
   })
 }
