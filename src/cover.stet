@@ -1,5 +1,5 @@
 // Says whether a triangle lies wholly on a set of others, however those are cut.
-import parallel
+import ./boxes { Tree }
 import ./geometry { Vector }
 
 // In meters. Two files can round the same wall to places that are this far apart.
@@ -10,49 +10,20 @@ const cut_margin = 1e-5
 
 pub type Shape = [Vector; 3]
 
-// A tree, whose root is the middle node. The nodes on each side of that are a tree in turn.
-pub type Cover { nodes: List<Node> }
-
-// The box from `low` to `high` holds this shape and all of those below it.
-type Node { shape: Shape, low: Vector, high: Vector }
+pub type Cover { shapes: List<Shape>, tree: Tree }
 
 pub fn Cover.of(shapes: [Shape]) -> Cover {
-  var nodes = shapes.filter_map(([a, b, c]) => {
-    if (b - a).cross(c - a).normalize() is none { return none }
-    Node { shape: [a, b, c], low: a.min(b).min(c) - slack, high: a.max(b).max(c) + slack }
-  })
-
-  arrange(edit nodes)
-  Cover { nodes }
-}
-
-fn arrange(edit nodes: [Node]) {
-  if nodes.size < 2 { return }
-  var low = nodes[0].low, high = nodes[0].high, highest_low = low
-  for node in nodes {
-    low = low.min(node.low)
-    high = high.max(node.high)
-    highest_low = highest_low.max(node.low)
-  }
-
-  axis = (highest_low - low).dominant_axis()
-  nodes.sort_by(node => node.low.component(axis))
-  middle = nodes.size / 2
-  nodes[middle] = Node { shape: nodes[middle].shape, low, high }
-  parallel.parts(
-    edit nodes,
-    [0, middle, middle + 1, nodes.size],
-    (_, edit part) => arrange(edit part),
-  )
+  solid = shapes.filter(([a, b, c]) => (b - a).cross(c - a).normalize() is not none)
+  Cover { tree: Tree.of(solid.size, i => boxes.around(solid[i], slack)), shapes: solid }
 }
 
 // Any shape that's within the slack of the point.
-fn find(nodes: [Node], point: Vector) -> Shape? {
-  middle = nodes.size / 2
-  root = try nodes.get(middle)
-  if point.max(root.low).min(root.high) != point { return none }
-  if bounds_of(root.shape).all(bound => bound.excess(point) <= 0.0) { return root.shape }
-  find(nodes[..middle], point) else find(nodes[middle + 1..], point)
+fn Cover.shape_at(self, point: Vector) -> Shape? {
+  found = try @tree.find(boxes.around([point]), i => {
+    bounds_of(@shapes[i]).all(bound => bound.excess(point) <= 0.0)
+  })
+
+  @shapes[found]
 }
 
 // Cuts away one shape after another, until nothing is left or some point has none.
@@ -61,7 +32,7 @@ pub fn Cover.covers(self, shape: Shape) -> Bool {
   while pieces.pop() is some(piece) {
     var rest = piece, center = piece[0]
     for corner in piece { center += (corner - piece[0]) / F64(piece.size) }
-    under = find(@nodes, center) else return false
+    under = @shape_at(center) else return false
     for bound in bounds_of(under) {
       if rest.all(corner => bound.excess(corner) <= cut_margin) { continue }
       pieces.push(clip(rest, corner => bound.excess(corner) - cut_margin))
