@@ -1,4 +1,4 @@
-// Says whether a triangle lies wholly on a set of others, however those are cut.
+// Says how much of a triangle lies on a set of others, however those are cut.
 import ./boxes { Tree }
 import ./geometry { Vector }
 
@@ -8,7 +8,20 @@ pub const slack = 0.02
 // A little more is cut away than is searched, so that what's left can't find the same triangle.
 const cut_margin = 1e-5
 
+// In meters. Surfaces that are closer than this can't shade each other, even in the finest map.
+const flush = 1e-5
+
 pub type Shape = [Vector; 3]
+
+fn normal_of(shape: Shape) -> Vector {
+  [a, b, c] = shape
+  (b - a).cross(c - a).normalize_or_zero()
+}
+
+// To 8 degrees, since rounding tilts a small face by a few.
+fn are_parallel(shape: Shape, other: Shape) -> Bool {
+  normal_of(shape).dot(normal_of(other)).abs() > 0.99
+}
 
 pub type Cover { shapes: List<Shape>, tree: Tree }
 
@@ -43,6 +56,35 @@ pub fn Cover.covers(self, shape: Shape) -> Bool {
   true
 }
 
+// The parts of a triangle that are straight in front of the cover or behind it, within the slack.
+// What's flush with the cover, or only cuts through it, is left out.
+pub fn Cover.parts_beside(self, shape: Shape) -> List<Shape> {
+  var parts = List<Shape>()
+  @tree.each_in(boxes.around(shape), i => {
+    under = @shapes[i]
+    normal = normal_of(under)
+    if is_flush(shape, under[0], normal) or not are_parallel(shape, under) { return }
+    var part: List<Vector> = copy shape[..]
+    for k, start in under {
+      inward = normal.cross(under[(k + 1) % 3] - start)
+      part = clip(part, corner => (corner - start).dot(inward))
+    }
+
+    for way in [normal, -normal] {
+      part = clip(part, corner => slack - (corner - under[0]).dot(way))
+    }
+
+    if is_flush(part, under[0], normal) { return }
+    for k in 2..part.size { parts.push([part[0], part[k - 1], part[k]]) }
+  })
+
+  parts
+}
+
+fn is_flush(points: [Vector], origin: Vector, normal: Vector) -> Bool {
+  points.all(point => (point - origin).dot(normal).abs() <= flush)
+}
+
 // A plane that has all of a shape behind it. `outward` has a length of 1.
 type Bound { origin: Vector, outward: Vector }
 
@@ -52,7 +94,7 @@ fn Bound.excess(self, point: Vector) -> F64 { (point - @origin).dot(@outward) - 
 // Each face and edge has one. So has each corner, or a sharp one would stretch the slack far out.
 fn bounds_of(shape: Shape) -> [Bound; 8] {
   [a, b, c] = shape
-  normal = (b - a).cross(c - a).normalize_or_zero()
+  normal = normal_of(shape)
   (ab, bc, ca) =
     ((b - a).normalize_or_zero(), (c - b).normalize_or_zero(), (a - c).normalize_or_zero())
   [

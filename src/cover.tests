@@ -66,3 +66,38 @@ test "a sliver covers nothing past its tip, and a line covers nothing at all" {
   expect not Cover.of([[start, end, end * 0.5]]).covers(sliver)
   expect not Cover.of([]).covers(sliver)
 }
+
+fn area_of(shapes: [Shape]) -> F64 {
+  var total = 0.0
+  for [a, b, c] in shapes { total += (b - a).cross(c - a).length() / 2.0 }
+  total
+}
+
+fn parts_of(edit rng: Rng, panel: Panel, beside: Panel) -> List<Shape> {
+  cover = Cover.of(tiles_of(edit rng, beside))
+  tiles_of(edit rng, panel).flat_map(tile => cover.parts_beside(tile))
+}
+
+// The other wall is slid by half its width, so half of it is beside the first.
+test "just the overlap of two walls is beside the other, if they're a little apart" (
+  seed: u32,
+  site: Site,
+) {
+  var rng = random.new(seed)
+  wall = random_square(edit rng, site)
+  (gap, share) = each((0.0, 0.0), (0.001, 0.5), (-0.019, 0.5), (0.021, 0.0), (-0.021, 0.0))
+  other = Panel { ..wall, corner: wall.at(0.5, 0.0) + wall.normal() * gap }
+  parts = parts_of(edit rng, other, wall)
+  expect (area_of(parts) - share * wall.along.length_squared()).abs() < 1e-3
+  for [a, _, _] in parts {
+    expect ((a - wall.corner).dot(wall.normal()) - gap).abs() < 1e-6
+  }
+}
+
+test "a wall that cuts through another isn't beside it" (seed: u32, site: Site) {
+  var rng = random.new(seed)
+  wall = random_square(edit rng, site)
+  across = wall.across + wall.normal() * (wall.across.length() * each(0.2, 1.0, 99.0))
+  other = Panel { corner: wall.at(0.0, 0.5) - across * 0.5, along: wall.along, across }
+  expect parts_of(edit rng, other, wall).is_empty()
+}
