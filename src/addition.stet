@@ -1,24 +1,7 @@
 // Finds the new building: the faces that the scene after has, and the scene before doesn't.
 import parallel
 import ./cover { Cover, Shape }
-import ./geometry { Vector }
-import ./mesh { Mesh, Triangle, corners_of }
-
-// A point's coordinates as bits, since a float can't be a key.
-type Spot = (u64, u64, u64)
-
-// Adding zero turns -0 into 0.
-fn spot_of(point: Vector) -> Spot {
-  ((point.x + 0.0).bits(), (point.y + 0.0).bits(), (point.z + 0.0).bits())
-}
-
-// This is the same however a file numbers or orders a triangle's corners.
-fn key_of(triangle: Triangle, mesh: Mesh) -> [Spot; 3] {
-  [a, b, c] = corners_of(triangle, mesh.vertices)
-  var spots = [spot_of(a), spot_of(b), spot_of(c)]
-  spots.sort()
-  spots
-}
+import ./mesh { Mesh, Spot, key_of }
 
 // How many times each scene lists one triangle.
 type Listings { before: Size = 0, after: Size = 0 }
@@ -75,8 +58,8 @@ pub fn new_faces(before: Mesh, after: Mesh) -> Mesh {
 
 fn cover_of(mesh: Mesh, is_chosen: fn(Int) -> Bool) -> Cover {
   var shapes = List<Shape>()
-  for i, triangle in mesh.triangles {
-    if is_chosen(i) { shapes.push(corners_of(triangle, mesh.vertices)) }
+  for i in 0..mesh.triangles.size {
+    if is_chosen(i) { shapes.push(mesh.shape(i)) }
   }
 
   Cover.of(shapes)
@@ -89,14 +72,12 @@ fn faces_off(cover: Cover, mesh: Mesh, is_changed: [Bool]) -> List<Bool> {
   }
 
   var is_off = parallel.filled_by(mesh.triangles.size, i => {
-    is_changed[i] and not cover.covers(corners_of(mesh.triangles[i], mesh.vertices))
+    is_changed[i] and not cover.covers(mesh.shape(i))
   })
 
   // A corner in the middle of an edge can leave a sliver, which says nothing of its face.
   for polygon in mesh.polygons {
-    if any i in polygon.start..polygon.end {
-      is_off[i] and not is_sliver(corners_of(mesh.triangles[i], mesh.vertices))
-    } {
+    if any i in polygon.start..polygon.end { is_off[i] and not is_sliver(mesh.shape(i)) } {
       is_off[polygon.start..polygon.end].fill(true)
     }
   }

@@ -2,7 +2,8 @@ import random { Rng }
 import vectors { vec2, vec3 }
 import ./blocks { Block, block, mesh_of, random_blocks }
 import ./exports { cut_up, obj_text, sides_of, to_centimeters, turned }
-import ./geometry { up }
+import ./geometry { Vector, up }
+import ./mesh { corners_of }
 import ./obj
 import ./tracer { Site }
 

@@ -20,6 +20,24 @@ pub inline fn corners_of(triangle: Triangle, vertices: [Vector]) -> [Vector; 3] 
   [vertices[triangle[0]], vertices[triangle[1]], vertices[triangle[2]]]
 }
 
+pub inline fn Mesh.shape(self, i: Int) -> [Vector; 3] { corners_of(@triangles[i], @vertices) }
+
+// A point's coordinates as bits, since a float can't be a key.
+pub type Spot = (u64, u64, u64)
+
+// Adding zero turns -0 into 0.
+fn spot_of(point: Vector) -> Spot {
+  ((point.x + 0.0).bits(), (point.y + 0.0).bits(), (point.z + 0.0).bits())
+}
+
+// This is the same however a file numbers or orders a triangle's corners.
+pub fn key_of(triangle: Triangle, mesh: Mesh) -> [Spot; 3] {
+  [a, b, c] = corners_of(triangle, mesh.vertices)
+  var spots = [spot_of(a), spot_of(b), spot_of(c)]
+  spots.sort()
+  spots
+}
+
 // As seen along one axis, so a face that's steeply twisted can fail with this too.
 pub type CrossesItself {}
 
