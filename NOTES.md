@@ -6,13 +6,15 @@ None.
 ## Rules that must always hold
 1. Every sample on my balcony is counted exactly once, as always lit, always shaded, newly shaded or
    newly lit.
-2. If nothing is built or pulled down, nothing changes, in the picture or in the counts.
+2. If nothing is built or pulled down, nothing changes, in the picture or in the counts. If the files
+   round things differently, that changes nothing but a shadow's very edge.
 3. Each point is looked up in the finest map that covers it, and no point is left without a map.
 4. A building shades me even if it's behind the viewer, out of the picture or far away.
 5. Putting up a building never gives me sun, and pulling one down never takes it away.
 6. The shade is where the sun would really put it, to within 1.5 texels as the sun sees it. Along the
    light, the bound is the same, plus 2 mm of rounding for each kilometer from the viewer. Light
-   doesn't leak between a wall's triangles, and a flat surface doesn't shade itself.
+   doesn't leak between a wall's triangles, and a flat surface doesn't shade itself. Where the files
+   have a surface within about 2 cm of the same place, either position may stand for both.
 7. Once I give the street's height, a basement doesn't move the street or the shadows on it.
 8. `--ground` never changes a balcony's row.
 9. Each minute counts once: my minutes after are my minutes before, less those lost, plus those
@@ -27,6 +29,8 @@ None.
   a balcony's `all` row adds those counts up.
 - The view shows the scene after the work. Each point that's seen there is tested against the shadows
   of both scenes.
+- Where the files share only part of a wall, to about 2 cm, that part is taken for one surface. A face
+  that's added or removed beside one that's exactly the same in both files is real, however close.
 - A balcony is marked by three corners of its floor, in a file of its own, so that both scenes are
   asked about the very same points.
 - A surface that faces away from the sun, or is edge-on to it, is always shaded. So the tower's own

@@ -68,8 +68,12 @@ Each face is marked whole or not at all. So **a wall that's made taller is green
 it's one face.** If the added part has faces of its own, just those are green. A face that's made
 smaller is green too, since BEFORE doesn't have it.
 
+## When the files differ, and the building doesn't
 The two files needn't list a building in the same way. It may be in another order, cut into other
-faces or rounded differently, so long as its surface is the same to about 2 cm.
+faces or rounded differently, so long as its surface is the same to about 2 cm. It isn't green then,
+and whichever of its two positions is outermost stands for both, in the shade and in the view. **A
+thin line of color can remain along a shadow's edge,** as where rounding takes away a wire's width. A
+difference of over 2 cm is real.
 
 ## Input
 Lengths are in meters. x is east, y is north and **z is up**, which you may have to choose on export.
@@ -99,7 +103,12 @@ On four cores, two scenes of a million triangles take 0.3 s and 200 MB, and 0.1 
 sun. With the largest picture and maps, and 49 million samples, they take 6 s and 4.7 GB. A day
 costs as much as its suns. For a million triangles, December's 65 take 5 s, or 40 s with `--step 1`.
 At the largest sizes, the 11 of `--step 60` take 33 s and 5.6 GB. `--mark-new` adds 0.4 s to a million
-triangles, or 2 s if none of them is the same in both files.
+triangles, or 1.2 s if none of them is the same in both files.
+
+If the files round all of a million triangles differently, matching them adds 1.1 s and 400 MB, and
+each sun takes twice as long. **Long slivers that are both rounded and cut anew are slow to match:** a
+disk that's a fan of 8,000 from another corner takes 25 s. With `--mark-new`, so does one that's only
+cut anew.
 
 ## What's proved
 The proofs don't cover reading the files, cutting faces into triangles, printing the tables or saving
@@ -162,7 +171,8 @@ Refusals:
 - `--ground` doesn't change a balcony's row, even for samples at the very limit of a shadow.
 - Buildings cast shadows from outside the view, on any side, from 30 m to 30,000 km away, and at the
   very rim of a map.
-- Adding buildings never gives sun, and removing them never takes it.
+- Adding buildings never gives sun, and removing them never takes it. That holds if the files cut and
+  round the rest differently, even under a sun that grazes a wall, and with no work nothing changes.
 - Triangles that share an edge leave no gap, and nor do seams that round numbers line up with a map
   or the picture. A flat surface doesn't shade itself.
 - Reading the inputs, cutting faces into triangles, the four colors and the PNG files.

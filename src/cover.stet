@@ -33,10 +33,30 @@ pub fn Cover.of(shapes: [Shape]) -> Cover {
 // Any shape that's within the slack of the point.
 fn Cover.shape_at(self, point: Vector) -> Shape? {
   found = try @tree.find(boxes.around([point]), i => {
-    bounds_of(@shapes[i]).all(bound => bound.excess(point) <= 0.0)
+    not is_past_an_edge(@shapes[i], point)
+      and bounds_of(@shapes[i]).all(bound => bound.excess(point) <= 0.0)
   })
 
   @shapes[found]
+}
+
+// A long sliver's box holds many points that it doesn't. This rules most out with no square root.
+inline fn is_past_an_edge(shape: Shape, point: Vector) -> Bool {
+  [a, b, c] = shape
+  area = (b - a).cross(c - a)
+  [(a, b), (b, c), (c, a)].any(((start, end)) => {
+    outward = (end - start).cross(area)
+    past = (point - start).dot(outward)
+    past * past.abs() > slack * slack * outward.length_squared()
+  })
+}
+
+// Whether any shape has a corner within `reach` of the point. That's at most the slack.
+pub fn Cover.has_corner(self, point: Vector, reach: F64) -> Bool {
+  @tree.find(
+    boxes.around([point]),
+    i => @shapes[i].any(corner => (corner - point).length() <= reach),
+  ) is not none
 }
 
 // Cuts away one shape after another, until nothing is left or some point has none.

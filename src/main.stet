@@ -18,6 +18,7 @@ import ./obj
 import ./picture
 import ./png { Rgb }
 import ./report
+import ./rounding
 import ./study { Finding, Study }
 import ./sun { Sun }
 import ./view { View }
@@ -253,14 +254,19 @@ fn run(options: Options) {
     fail Failure.bad_input("the balconies have over {limit} samples, so raise --spacing")
   }
 
-  (before, after) = read_meshes(options.before, options.after)
-  view = View(camera, after, options.ground)
+  (read_before, read_after) = read_meshes(options.before, options.after)
+
+  // These come from AFTER's own faces, since a copy of an old wall can lie just in front of a new
+  // one.
   marks: Marks = if options.mark_new {
-    view.pixels_showing(addition.new_faces(before, after))
+    View(camera, read_after, options.ground)
+      .pixels_showing(addition.new_faces(read_before, read_after))
   } else {
     none
   }
 
+  (before, after) = rounding.share_surfaces(read_before, read_after)
+  view = View(camera, after, options.ground)
   site = Study { before, after, view, samples, map_size: options.map_size }
   counts = match request {
     :suns(suns) => study_suns(site, marks, balconies, suns, options.out.path())

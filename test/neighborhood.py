@@ -126,6 +126,10 @@ export_anew("before.obj", "exported.obj")
 run_day("exported.obj", "after.obj", "exported", "--mark-new")
 assert green_pixels("exported", key_rows=340) == tower
 
+# Exporting the street anew changes no sample and no pixel.
+assert all(kinds[2:] == [0, 0] for kinds in run("exported.obj", "before.obj", "anew").values())
+assert changed_pixels("anew/sun-210-40.png") == changed_pixels("anew/sun-240-2.png") == (0, 0)
+
 # On a map grid, Mumbai is some 2,100 km north of the origin.
 for name in ["before.obj", "after.obj", "balconies.txt"]:
     move_north(name, 2_100_000)

@@ -1,0 +1,42 @@
+// Keeps the way that two files round a surface from passing for a change in the light.
+//
+// Where both have a surface in about one place, each scene is given the other's copy as well as its
+// own. So if nothing is built, the two cast the very same shadows. Moving one copy onto the other
+// would do that too, but would open cracks between it and whatever it's joined to.
+import parallel
+import ./cover { Cover, Shape }
+import ./difference { Difference }
+import ./mesh { Mesh }
+
+// Returns the scenes before and after.
+pub fn share_surfaces(take before: Mesh, take after: Mesh) -> (Mesh, Mesh) {
+  differing = Difference.between(before, after)
+  earlier = parallel.map(differing.before, i => before.shape(i))
+  later = parallel.map(differing.after, i => after.shape(i))
+  (extended(before, shared_parts(later, earlier)), extended(after, shared_parts(earlier, later)))
+}
+
+// What the other scene has of each shape.
+fn shared_parts(shapes: [Shape], others: [Shape]) -> List<List<Shape>> {
+  other = Cover.of(others)
+  parallel.map(shapes, shape => {
+    // A flat face that's only cut anew needs no copy, and a fan of slivers is slow to cover.
+    if shape.all(corner => other.has_corner(corner, 0.0)) and other.parts_beside(shape).is_empty() {
+      return []
+    }
+
+    if other.covers(shape) { [shape] } else { other.parts_beside(shape) }
+  })
+}
+
+fn extended(take scene: Mesh, parts: [List<Shape>]) -> Mesh {
+  for shapes in parts {
+    for shape in shapes {
+      first = u32(scene.vertices.size)
+      scene.vertices.extend(shape)
+      scene.triangles.push([first, first + 1, first + 2])
+    }
+  }
+
+  scene
+}
