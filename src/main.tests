@@ -877,3 +877,39 @@ test "the part of a wall that's in both files keeps its sun, unless it's moved b
       == Changes { gained: if is_moved { 24 * 16 } else { 0 } }
   })
 }
+
+const warped_corners = "v 10 0 6\nv 10 5 5\nv 0 5 6\n"
+const warped_roof = "v 0 0 5\n{warped_corners}f 1 2 3 4\n"
+
+// Returns the yard's four counts, and whether any pixel is red, gold or green.
+fn behind_warped_roof(before: Str, after: Str) -> (Text, Bool) {
+  options = "--eye 5,-10,15 --look-at 5,3,5 --ground 0 --sun 237,8 --mark-new"
+  result = compare(before, after, "yard 22,13,3 23,13,3 23,14,3", options)
+  is_colored =
+    pixels_of("sun-237-8").any(color => is_red(color) or is_gold(color) or is_green(color))
+  (rows_of(result, "yard")[0][3..7].join(" "), is_colored)
+}
+
+test "a warped roof keeps BEFORE's shape when a corner moves by a micron" with scenarios {
+  with_tool(() => {
+    moved = "v 0.000001 0 5\n{warped_corners}f 1 2 3 4\n"
+    expect behind_warped_roof(warped_roof, moved) == ("0 4 0 0", false)
+    expect behind_warped_roof(moved, warped_roof) == ("4 0 0 0", false)
+  })
+}
+
+test "a warped roof has the shape of its two triangles, whichever file has those" with scenarios {
+  with_tool(() => {
+    triangles = "v 0 0 5\n{warped_corners}f 1 2 3\nf 1 3 4\n"
+    expect behind_warped_roof(warped_roof, triangles) == ("4 0 0 0", false)
+    expect behind_warped_roof(triangles, warped_roof) == ("4 0 0 0", false)
+  })
+}
+
+test "a roof's triangles on the other diagonal are another roof" with scenarios {
+  with_tool(() => {
+    corners = "v 0 0 5\n{warped_corners}"
+    expect behind_warped_roof("{corners}f 1 2 4\nf 2 3 4\n", "{corners}f 1 2 3\nf 1 3 4\n")
+      == ("0 0 0 4", true)
+  })
+}
