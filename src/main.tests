@@ -913,3 +913,52 @@ test "a roof's triangles on the other diagonal are another roof" with scenarios 
       == ("0 0 0 4", true)
   })
 }
+
+// Uneven ground with a warped canopy over it, as each of two files has it. A cell is one face or
+// two in each, and on the same diagonal if it's two in both. Corners nearly tie in x.
+fn uneven_scenes(edit rng: Rng) -> List<List<Face>> {
+  points = List.filled_by(25, i => {
+    vec3(F64(i % 5 * 3 - 6) + 0.002 * rng.float(), F64(i / 5 * 3), rng.float())
+  })
+
+  size = 5 + rng.below(5)
+  canopy = List.filled_by(size, i => {
+    rim = turned(vec3(-2.0, 0.0, 0.0), (360.0 * (F64(i) + 0.5) / F64(size)).to_radians())
+    rim + vec3(0.002 * rng.float(), 5.0, 3.5 + 0.4 * rng.float())
+  })
+
+  var scenes: List<List<Face>> = [[canopy], [canopy]]
+  for cell in 0..16 {
+    (first, turn) = (cell / 4 * 5 + cell % 4, rng.below(2))
+    corners = List.filled_by(4, i => points[first + [0, 1, 6, 5][(i + turn) % 4]])
+    halves: List<Face> = [corners[..3], [corners[2], corners[3], corners[0]]]
+    for edit scene in scenes {
+      scene.extend(if rng.chance(0.5) { [corners] } else { halves })
+    }
+  }
+
+  for edit scene in scenes {
+    rng.shuffle(edit scene)
+    for edit face in scene {
+      start = rng.below(face.size)
+      face = face[start..] + face[..start]
+      if rng.chance(0.5) { face.reverse() }
+    }
+  }
+
+  scenes
+}
+
+test "faces that aren't flat show no change, however they're rounded, listed or halved" (
+  seed: u32,
+  site: Site,
+  is_turned: Bool,
+) with scenarios {
+  var rng = random.new(seed), survey = Survey(edit rng, site)
+  if not is_turned { survey.angle = 0.0 }
+  scenes = uneven_scenes(edit rng)
+  sun = Sun { azimuth: 360.0 * rng.float(), altitude: F64(1 + rng.below(30)) }
+  with_tool(() => {
+    expect survey.changes(scenes[0], scenes[1], sun, "--mark-new") == Changes {}
+  })
+}
