@@ -47,7 +47,7 @@ None.
   advice to export the mesh as triangles. A mesh with no faces, with curved surfaces or with an
   unknown statement is refused too.
 - A face may touch itself, and its edges may cross by about 2 cm, which is taken for rounding. It's
-  cut the same way from whichever corner it's listed.
+  cut the same way from whichever corner it's listed, unless the other file gives it its shape.
 - A line of either kind of file ends with LF, CR LF or CR.
 - A `--sun` or an `--at` that's at or below the horizon is refused. In a day, such a sun lights
   nothing, even a slope that faces it. A `--sun` that's given twice is counted twice, but a repeated

@@ -75,6 +75,12 @@ and whichever of its two positions is outermost stands for both, in the shade an
 thin line of color can remain along a shadow's edge,** as where rounding takes away a wire's width. A
 difference of over 2 cm is real.
 
+A face that isn't flat, such as a warped roof or a cell of terrain, gets its shape from how it's cut:
+- If both files have it on the same corners, to about 2 cm, BEFORE's shape stands for both.
+- If one has it with four corners and the other as two triangles, the triangles' shape does.
+- **Triangles on different diagonals in the two files are different surfaces.** So are a face of five
+  or more corners and triangles that cut it in another way than this program does.
+
 ## Input
 Lengths are in meters. x is east, y is north and **z is up**, which you may have to choose on export.
 
@@ -173,6 +179,7 @@ Refusals:
   very rim of a map.
 - Adding buildings never gives sun, and removing them never takes it. That holds if the files cut and
   round the rest differently, even under a sun that grazes a wall, and with no work nothing changes.
+- A face that isn't flat shows no change and no green when it's rounded anew, or is two triangles.
 - Triangles that share an edge leave no gap, and nor do seams that round numbers line up with a map
   or the picture. A flat surface doesn't shade itself.
 - Reading the inputs, cutting faces into triangles, the four colors and the PNG files.

@@ -22,6 +22,7 @@ import ./rounding
 import ./study { Finding, Study }
 import ./sun { Sun }
 import ./view { View }
+import ./warping
 
 const default_step = 10
 const default_lit_share = 25
@@ -254,18 +255,19 @@ fn run(options: Options) {
     fail Failure.bad_input("the balconies have over {limit} samples, so raise --spacing")
   }
 
-  (read_before, read_after) = read_meshes(options.before, options.after)
+  (before_file, after_file) = read_meshes(options.before, options.after)
+  (own_before, own_after) = warping.cut_alike(before_file, after_file)
 
   // These come from AFTER's own faces, since a copy of an old wall can lie just in front of a new
   // one.
   marks: Marks = if options.mark_new {
-    View(camera, read_after, options.ground)
-      .pixels_showing(addition.new_faces(read_before, read_after))
+    View(camera, own_after, options.ground)
+      .pixels_showing(addition.new_faces(own_before, own_after))
   } else {
     none
   }
 
-  (before, after) = rounding.share_surfaces(read_before, read_after)
+  (before, after) = rounding.share_surfaces(own_before, own_after)
   view = View(camera, after, options.ground)
   site = Study { before, after, view, samples, map_size: options.map_size }
   counts = match request {

@@ -8,11 +8,17 @@ pub type Triangle = [u32; 3]
 // The triangles start..end, which were cut from one face.
 pub data Polygon { start: Size, end: Size }
 
+// A face that isn't flat, with its corners in order around it. Its triangles begin at `start`.
+pub data Warped { start: Size, corners: List<u32> }
+
+pub fn Warped.end(self) -> Int { @start + @corners.size - 2 }
+
 // A triangle that's in none of the polygons is a face by itself.
 pub data Mesh {
   vertices: List<Vector> = [],
   triangles: List<Triangle> = [],
   polygons: List<Polygon> = [],
+  warped: List<Warped> = [],
 }
 
 // A triangle's corners, from a mesh's vertices or from a copy of them in another frame.
@@ -62,12 +68,25 @@ pub fn Mesh.add_face(edit self, corners: [u32]) {
     while @cut_ears(edit outline, slack) {
       if outline.size < 3 {
         @polygons.push(Polygon { start, end: @triangles.size })
+        if not is_flat(@vertices, corners) { @warped.push(Warped { start, corners }) }
         return
       }
     }
   }
 
   fail CrossesItself {}
+}
+
+// To a hundredth of a millimeter, so that it has the same shape however it's cut.
+fn is_flat(vertices: [Vector], corners: [u32]) -> Bool {
+  first = vertices[corners[0]]
+  var area: Vector = Vec3.zero()
+  for i in 2..corners.size {
+    area += (vertices[corners[i - 1]] - first).cross(vertices[corners[i]] - first)
+  }
+
+  limit = 1e-5 * area.length()
+  corners.all(corner => (vertices[corner] - first).dot(area).abs() <= limit)
 }
 
 // Cuts off the corners that it can, and says whether there were any. A corner is only tried again
@@ -99,9 +118,9 @@ fn Mesh.cut_ears(edit self, edit outline: List<Corner>, slack: F64) -> Bool {
 }
 
 // One way to go around a face, from the corner at `start`, with a `step` of 1 or -1.
-type Walk { start: Int, step: Int }
+pub data Walk { start: Int, step: Int }
 
-inline fn Walk.vertex(self, corners: [u32], i: Int) -> u32 {
+pub inline fn Walk.vertex(self, corners: [u32], i: Int) -> u32 {
   corners[wrap(@start + @step * i, corners.size)]
 }
 
