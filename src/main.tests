@@ -962,3 +962,40 @@ test "faces that aren't flat show no change, however they're rounded, listed or 
     expect survey.changes(scenes[0], scenes[1], sun, "--mark-new") == Changes {}
   })
 }
+
+// A house has a slab whose top is at z = 3, and the work puts a tower in front of it.
+fn under_slab(floors: Str, arguments: Str) -> CommandResult {
+  home = house_from(10.0) + block_text(vec3(-4.0, 7.0, 2.85), vec3(4.0, 10.0, 3.0))
+  tower = block_text(vec3(0.0, -30.0, 0.0), vec3(20.0, -20.0, 60.0))
+  compare(home, home + tower, floors, "--eye 0,0,6 --look-at 0,10,3 {arguments}")
+}
+
+const true_floor = "true -1,7.5,3 1,7.5,3 1,9.5,3\n"
+const low_floor = "A-102 -1,7.5,2.9 1,7.5,2.9 1,9.5,2.9\n"
+
+fn warning(name: Str, z: Str) -> Text {
+  "shadow: {name}: the floor may be marked too low, since a face is just above it at z = {z}\n"
+}
+
+test "a balcony that's marked 10 cm too low is warned of, and keeps its row" with scenarios {
+  with_tool(() => {
+    expected = """
+      balcony  sun     samples  always-lit  always-shaded  newly-shaded  newly-lit  texel-cm
+      true     180,40       16           8              0             8          0       0.2
+      A-102    180,40       16           0             16             0          0       0.2
+
+      """
+    expect under_slab(true_floor + low_floor, "--sun 180,40")
+      == CommandResult { stdout: expected, stderr: warning("A-102", "3.000") }
+  })
+}
+
+test "a low balcony is warned of once, however many suns, moments or days there are"
+    with scenarios {
+  days = "{mumbai} --date 2027-12-21 --date 2027-06-21"
+  request = each("--sun 180,40 --sun 0,90", "{days} --at 12:00 --at 15:00", "{days} --step 60")
+  with_tool(() => {
+    result = under_slab(true_floor + low_floor, "{request} --width 8 --height 5")
+    expect result.exit_code == 0 and result.stderr == warning("A-102", "3.000")
+  })
+}
