@@ -999,3 +999,40 @@ test "a low balcony is warned of once, however many suns, moments or days there 
     expect result.exit_code == 0 and result.stderr == warning("A-102", "3.000")
   })
 }
+
+// Each floor has a few slabs over or under it, in either scene or both. They're at any slope, whole
+// centimeters from its middle, and have a corner, an edge or a diagonal over that as often as not.
+test "just the floors with a face from 1 to 30 cm over their middle are warned of" (
+  seed: u32,
+  site: Site,
+) with scenarios {
+  var rng = random.new(seed), floors = "", expected = ""
+  var scenes: List<List<Face>> = [cut_up(edit rng, sides_of([house]), 1); 2]
+  for i in 1..=4 {
+    middle = vec3(F64(20 * i), 0.0, F64(rng.below(9000)) / 100.0)
+    (along, across) = (vec3(2.0, 1.0, 0.1 * F64(rng.below(3))), vec3(-1.0, 3.0, 0.0))
+    floor = Panel { corner: site.center + middle - (along + across) * 0.5, along, across }
+    floors.add("F{i} {floor.corners()[..3].map(point_text).join(" ")}\n")
+
+    var highest: Int? = none
+    for _ in 0..rng.below(4) {
+      gap = [-5, 0, 1, 30, 31, rng.below(40)][rng.below(6)]
+      shift = [0.0, 0.5, 0.5, 0.3, -0.1][rng.below(5)]
+      (run, width) = (vec3(1.0, 0.0, F64(rng.below(3))), turned(vec3(0.0, 1.0, 0.0), rng.float()))
+      corner = middle + up * (F64(gap) / 100.0) - (run + width) * shift
+      slab = cut_up(edit rng, [Panel { corner, along: run, across: width }])
+      for scene in [[0, 0], [0, 1], [1, 1]][rng.below(3)] { scenes[scene].extend(slab) }
+      if shift >= 0.0 and 1 <= gap <= 30 { highest = max(highest else 0, gap) }
+    }
+
+    if highest is some(gap) {
+      expected.add(warning("F{i}", (site.center.z + middle.z + F64(gap) / 100.0).to_fixed(3)))
+    }
+  }
+
+  files = scenes.map(scene => obj_text(scene, point => site.center + point))
+  with_tool(() => {
+    result = compare(files[0], files[1], floors, "{facing_house} --sun 0,90 --width 1 --height 1")
+    expect result.exit_code == 0 and result.stderr == expected
+  })
+}
