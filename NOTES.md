@@ -23,6 +23,7 @@ None.
     balconies are asked for.
 11. Marking the new building changes no count, and no pixel of the view but its own.
 12. With `--mark-new`, every part of a new building that I can see is green, in sun or in shade.
+13. A warning changes no count.
 
 ## Other rules
 - "Always" means both before and after, under one sun. Each sample is counted once for each sun, and
@@ -74,6 +75,8 @@ None.
   for it whenever `--mark-new` is given, even if nothing new is in view.
 - A balcony's floor is a parallelogram that slopes by 45 degrees at most, and its name is unique. It's
   cut into equal cells, and a sample is 1 cm above the center of each.
+- Warnings of low floors come in the file's order, before any picture is saved. A face at just 1 or
+  30 cm counts, and so does its very edge, but an upright face is above nothing.
 - The `all` row is printed only if there are several suns, and never for days. Without `--balconies`,
   nothing is printed.
 - A picture replaces any of the same name in `--out`. The counts are printed once all are saved.

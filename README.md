@@ -97,6 +97,9 @@ Lengths are in meters. x is east, y is north and **z is up**, which you may have
 - **A balcony** is a line with a one-word name and three corners in order around its floor, as in
   `A-102 -46.9,10,3 -46.9,8.6,3 -43.1,8.6,3`. `#` begins a comment. Samples are at most `--spacing`
   apart, which is 10 cm by default, and 1 cm above the floor.
+- **A floor that's marked too low** is inside its slab, and has no sun to lose. So if a face of either
+  scene is from 1 to 30 cm straight above a floor's middle, a line on standard error names the balcony
+  and gives the highest such face's z. The table, the pictures and the exit code are the same.
 
 It exits with 2 for a bad option or input, and with 3 if it can't write a picture or the counts.
 
@@ -180,6 +183,7 @@ Refusals:
 - Adding buildings never gives sun, and removing them never takes it. That holds if the files cut and
   round the rest differently, even under a sun that grazes a wall, and with no work nothing changes.
 - A face that isn't flat shows no change and no green when it's rounded anew, or is two triangles.
+- Just the floors with a face from 1 to 30 cm above their middle are warned of, once in a run.
 - Triangles that share an edge leave no gap, and nor do seams that round numbers line up with a map
   or the picture. A flat surface doesn't shade itself.
 - Reading the inputs, cutting faces into triangles, the four colors and the PNG files.

@@ -12,6 +12,7 @@ import ./cascade { MapSize }
 import ./day { DayFinding }
 import ./daylight { LitShare }
 import ./geometry { Vector, max_coordinate }
+import ./headroom
 import ./key
 import ./mesh { Mesh }
 import ./obj
@@ -167,6 +168,16 @@ fn read_balconies(file: cli.File) -> List<Balcony> {
   }
 }
 
+// This can only write to standard error, so a warning changes no count, picture or exit code.
+fn warn_of_low_floors(balconies: [Balcony], before: Mesh, after: Mesh) uses Log {
+  for i, height in headroom.faces_above(balconies, before, after) {
+    z = height else continue
+    name = system.unquoted_line(balconies[i].name)
+    reason = system.unquoted_line("a face is just above it at z = {z.to_fixed(3)}")
+    Log.line("shadow: {name}: the floor may be marked too low, since {reason}")
+  }
+}
+
 fn save_picture(folder: Path, name: Str, width: Side, pixels: [Rgb]) {
   file = png.encode(width, pixels.size / width, pixels)
   {
@@ -257,6 +268,7 @@ fn run(options: Options) {
 
   (before_file, after_file) = read_meshes(options.before, options.after)
   (own_before, own_after) = warping.cut_alike(before_file, after_file)
+  warn_of_low_floors(balconies, own_before, own_after)
 
   // These come from AFTER's own faces, since a copy of an old wall can lie just in front of a new
   // one.

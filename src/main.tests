@@ -514,8 +514,10 @@ test "a polar day can be lost whole, and a polar night has no sun to lose" with 
 
       """
     days = "--site 78.22,15.63 --utc-offset +01:00 --date 2027-06-21 --date 2027-12-21 --step 60"
-    expect run_command("shed slabs {from_the_north} --balconies two {days}")
-      == CommandResult { stdout: expected }
+    expect run_command("shed slabs {from_the_north} --balconies two {days}") == CommandResult {
+      stdout: expected,
+      stderr: warning("quarter", "5.030") + warning("lid", "4.100"),
+    }
   })
 }
 

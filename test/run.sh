@@ -35,6 +35,16 @@ if [ -w /dev/full ]; then
   expect_text err 'the counts are incomplete'
 fi
 
+# A warning changes neither the counts nor the exit code, even if it can't be written.
+printf 'v -9 -9 3.1\nv 9 -9 3.1\nv 0 9 3.1\nf 1 2 3\n' > slab.obj
+expect_exit 0 "$PROGRAM" slab.obj slab.obj "$@"
+expect_text err 'A-1: the floor may be marked too low'
+mv out warned
+if [ -w /dev/full ]; then
+  expect_exit 0 sh -c '"$@" 2> /dev/full' sh "$PROGRAM" slab.obj slab.obj "$@"
+  cmp out warned
+fi
+
 expect_exit 2 "$PROGRAM" before.obj missing.obj "$@"
 expect_text err 'no such file or folder'
 
