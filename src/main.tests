@@ -723,6 +723,7 @@ test "marking a moment changes the towers' pixels, and no other pixel or count" 
   })
 }
 
+fn is_cream(color: Rgb) -> Bool { color[0] > color[1] > color[2] > 190 }
 fn is_gold(color: Rgb) -> Bool { color[0] > color[1] and Int(color[1]) > Int(color[2]) + 80 }
 fn is_red(color: Rgb) -> Bool { Int(color[0]) > Int(color[1]) + 50 and color[2] >= color[1] }
 
@@ -1037,4 +1038,41 @@ test "just the floors with a face from 1 to 30 cm over their middle are warned o
     result = compare(files[0], files[1], floors, "{facing_house} --sun 0,90 --width 1 --height 1")
     expect result.exit_code == 0 and result.stderr == expected
   })
+}
+
+// Four faces, which run from the sides of a square of 160 m to the sides of a footprint.
+fn street_around(building: Block, height_at: fn(Vector) -> F64) -> Text {
+  square = Block { low: vec3(-80.0, -80.0, 0.0), high: vec3(80.0, 80.0, 0.0) }
+  (outer, inner) = (sides_of([square])[2].corners(), sides_of([building])[2].corners())
+  faces: List<Face> =
+    List.filled_by(4, i => [outer[i], outer[(i + 1) % 4], inner[(i + 1) % 4], inner[i]])
+  obj_text(faces, point => vec3(point.x, point.y, height_at(point)))
+}
+
+const cut_chawl = Block { low: vec3(-20.0, 0.0, 0.0), high: vec3(20.0, 10.0, 12.0) }
+const cut_tower = Block { low: vec3(-8.0, 2.0, 0.0), high: vec3(8.0, 20.0, 50.0) }
+
+fn expect_green_tower_on_shaded_street(before: Str, after: Str) {
+  pixels = marked_from_the_south(before, after)
+  expect is_green(pixels[200 * 640 + 320])
+  expect is_red(pixels[310 * 640 + 230]) and is_cream(pixels[380 * 640 + 320])
+}
+
+test "a street that falls 1 in 200, and is cut around each building, isn't green" with scenarios {
+  files = [cut_chawl, cut_tower].map(building => {
+    street_around(building, point => (point.y + 80.0) / 200.0)
+      + block_text(building.low, building.high)
+  })
+
+  with_tool(() => expect_green_tower_on_shaded_street(files[0], files[1]))
+}
+
+test "a level street isn't green when a neighbor reaches 1 mm below it" with scenarios {
+  neighbor = block_text(vec3(50.0, 30.0, -0.001), vec3(60.0, 40.0, 9.0))
+  files = [cut_chawl, cut_tower].map(building => {
+    bottomless = block_text(building.low, building.high).replace("f -8 -6 -5 -7\n", "")
+    street_around(building, _ => 0.0) + bottomless + neighbor
+  })
+
+  with_tool(() => expect_green_tower_on_shaded_street(files[0], files[1]))
 }
