@@ -7,7 +7,7 @@ import ./blocks { Block, block, random_blocks, trace_ray }
 import ./exports { Face, cut_up, obj_text, point_text, sides_of, to_centimeters, turned }
 import ./geometry { up }
 import ./png_reader { read_pixels }
-import ./tracer { Panel, Site, jitter }
+import ./tracer { Panel, Site, first_hit, jitter }
 
 // A wall that runs east and west, 4 m high. The work moves it from y = -2 to y = -3, and from the
 // west of x = 1 to the east of x = -1.
@@ -1075,4 +1075,53 @@ test "a level street isn't green when a neighbor reaches 1 mm below it" with sce
   })
 
   with_tool(() => expect_green_tower_on_shaded_street(files[0], files[1]))
+}
+
+// Runs with --mark-new. A pixel has to be green just if its ray meets `built` before all else.
+fn expect_just_this_green(
+  built: [Panel],
+  scene: [Panel],
+  files: [Text],
+  eye: Vector,
+  target: Vector,
+) {
+  view = "--eye {point_text(eye)} --look-at {point_text(target)} --width 24 --height 16"
+  expect compare(files[0], files[1], "", "{view} --sun 150,40 --mark-new").exit_code == 0
+  camera = Camera.aimed(eye, target, 75.0, 24, 16) else panic("they're apart")
+  for i, color in pixels_of("sun-150-40") {
+    ray = camera.ray(i % 24, i / 24)
+    expect is_green(color)
+      == (first_hit(built, eye, ray, 0.01) is some(hit) and first_hit(scene, eye, ray, 0.01) == hit)
+  }
+}
+
+// The street is a grid of 10 m, and each file leaves out the cells under its building. So some of
+// AFTER's lie on nothing old. The new roof may be low, or as high as the old one.
+test "a gentle street is never green, and all that's built on it is" (seed: u32, site: Site)
+    with scenarios {
+  var rng = random.new(seed), scenes = List<List<Panel>>(), built = List<Panel>()
+  fall = turned(vec3([0.0, 0.005, 0.066][rng.below(3)], 0.0, 0.0), 7.0 * rng.float())
+  lowest = -30.0 * (fall.x.abs() + fall.y.abs())
+  for width in [10.0, 20.0] {
+    corner = vec3(F64(10 * rng.below(3) - 20), F64(10 * rng.below(3) - 20), lowest)
+    height = [0.1 - 2.0 * lowest, 12.0, 40.0][rng.below(3)]
+    low = site.center + corner - up * (0.001 * F64(rng.below(2)))
+    built = sides_of([Block { low, high: low + vec3(width, width, height) }])
+    street = List
+      .filled_by(36, i => vec3(F64(i % 6 * 10 - 30), F64(i / 6 * 10 - 30), 0.0))
+      .filter(cell => {
+        offset = cell - corner
+        not (0.0 <= offset.x < width and 0.0 <= offset.y < width)
+      })
+      .map(cell => {
+        (along, across) = (vec3(1.0, 0.0, fall.x) * 10.0, vec3(0.0, 1.0, fall.y) * 10.0)
+        Panel { corner: site.center + cell + up * cell.dot(fall), along, across }
+      })
+
+    scenes.push(street + built)
+  }
+
+  files = scenes.map(scene => obj_text(cut_up(edit rng, scene, 1), point => point))
+  eye = site.center + vec3(20.0 * rng.float() - 10.0, -29.0, 15.0 + rng.float())
+  with_tool(() => expect_just_this_green(built, scenes[1], files, eye, site.center))
 }
