@@ -22,7 +22,8 @@ None.
 10. My day's row agrees with the counts that its suns give one at a time, whatever other dates or
     balconies are asked for.
 11. Marking the new building changes no count, and no pixel of the view but its own.
-12. With `--mark-new`, every part of a new building that I can see is green, in sun or in shade.
+12. With `--mark-new`, every part of a new building that I can see is green, in sun or in shade, and
+    the street isn't. The limit is README.md's rule for telling a street from a roof.
 13. A warning changes no count.
 
 ## Other rules
@@ -69,8 +70,7 @@ None.
   whole, both to within about 2 cm. So by rule 2, a mesh that's only cut or rounded anew has no green.
   A tower is green where it's flush with a face that's pulled down, even in part.
 - Where a new face and an old one lie in the same place, the green is seen.
-- A level face at just the street's height counts as the street when it's seen from above, and so is
-  never green.
+- An eye that's at or below the ground sees no street, so any new face is green to it.
 - The green is the same in sun and in shade, and its outlines are dark green. A day's key has a line
   for it whenever `--mark-new` is given, even if nothing new is in view.
 - A balcony's floor is a parallelogram that slopes by 45 degrees at most, and its name is unique. It's

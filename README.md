@@ -61,8 +61,15 @@ picture that `--sun` would, as sun-2027-12-21-1500.png. Its sun has to be above 
 
 ## The new building
 `--mark-new` draws the faces that AFTER has and BEFORE doesn't in green, in place of their shade. It
-works for a sun, a moment or a day, and changes no table. The street is never green, and nor is a level
-face at just its height. Sloping terrain that's reshaped is green, like any other new face.
+works for a sun, a moment or a day, and changes no table.
+
+**The street is never green.** It's any surface that slopes by at most 1 in 15, and comes down to
+within 2 cm of the ground's height with no step. Its faces have to share corners. The limit is that
+the rule goes by shape alone:
+- A new deck or roof that carries on from the street with no step isn't green.
+- Ground that's steeper, or is cut off by a kerb, is green where it's reshaped or cut around a new
+  footprint. So is a street that's all above the ground, as when foundations reach lower. For that,
+  give `--ground` the street's lowest height.
 
 Each face is marked whole or not at all. So **a wall that's made taller is green from the bottom if
 it's one face.** If the added part has faces of its own, just those are green. A face that's made
@@ -170,7 +177,7 @@ Refusals:
   own. The key's words and colors are read back.
 - The green pixels are just those where a ray meets the new building first. It's green where it's flush
   with an old wall, and a neighbor that's only cut or rounded anew isn't. The green is far from every
-  other color, and keeps its outlines.
+  other color, and keeps its outlines. A gentle street isn't green, however it's cut around a building.
 - The bound of 1.5 texels, against exact rays (src/tracer.tests). The tracer works out its own texel
   sizes. It judges surfaces at any tilt around shadows' edges, at every map size, at coordinates up
   to 8e7 m and up to 10,000 km along the light. It also judges whole views and sloping balconies.

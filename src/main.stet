@@ -22,7 +22,7 @@ import ./report
 import ./rounding
 import ./study { Finding, Study }
 import ./sun { Sun }
-import ./view { View }
+import ./view { View, pixels_showing }
 import ./warping
 
 const default_step = 10
@@ -273,8 +273,7 @@ fn run(options: Options) {
   // These come from AFTER's own faces, since a copy of an old wall can lie just in front of a new
   // one.
   marks: Marks = if options.mark_new {
-    View(camera, own_after, options.ground)
-      .pixels_showing(addition.new_faces(own_before, own_after))
+    pixels_showing(camera, own_after, addition.new_faces(own_before, own_after), options.ground)
   } else {
     none
   }

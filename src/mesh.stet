@@ -44,6 +44,35 @@ pub fn key_of(triangle: Triangle, mesh: Mesh) -> [Spot; 3] {
   spots
 }
 
+// Corners in one centimeter cube are joined, since two faces may work theirs out differently. The
+// cubes' sides are off the round numbers, where corners tend to be.
+fn joint_of(point: Vector) -> Spot { spot_of(point.map(x => (x * 100.0 + 0.318).floor())) }
+
+// Marks each open triangle that shares a corner with a marked one that leads to it, and so on.
+pub fn Mesh.spread(self, edit is_marked: [Bool], is_open: [Bool], leads_to: fn(Int, Int) -> Bool) {
+  var waiting = List<Int>(), open_at = Map<Spot, List<Int>>()
+  for i in 0..@triangles.size {
+    if is_marked[i] {
+      waiting.push(i)
+    } else if is_open[i] {
+      for corner in @shape(i) { open_at.get_or_insert(joint_of(corner), []).push(i) }
+    }
+  }
+
+  while waiting.pop() is some(from) {
+    for corner in @shape(from) {
+      edit neighbors = open_at.get(joint_of(corner)) else continue
+      for to in neighbors {
+        if is_marked[to] or not leads_to(from, to) { continue }
+        is_marked[to] = true
+        waiting.push(to)
+      }
+
+      neighbors.retain(to => not is_marked[to])
+    }
+  }
+}
+
 // As seen along one axis, so a face that's steeply twisted can fail with this too.
 pub type CrossesItself {}
 

@@ -1,6 +1,7 @@
 import random
 import ./camera { Camera }
 import ./geometry { up }
+import ./view { pixels_showing }
 import ./tracer { jitter, mesh_of_panels, random_panels }
 
 // What someone would call a color, by its hue, since walls and outlines are darkened.
@@ -116,7 +117,7 @@ test "marking turns just the new pixels green, and keeps their outlines" (seed: 
   panels = random_panels(edit rng, up, 9.0, 6)
   camera = Camera.aimed(jitter(edit rng) * 9.0, up, 120.0, 15, 11) else panic("they're apart")
   view = View(camera, mesh_of_panels(panels))
-  is_new = view.pixels_showing(mesh_of_panels(panels[..3]))
+  is_new = pixels_showing(view.camera, mesh_of_panels(panels), mesh_of_panels(panels[..3]))
   plain = paint_day(view, List.filled(view.pixel_count(), Minutes {}))
   for i, color in mark_new(view, is_new, plain) {
     if is_new[i] {

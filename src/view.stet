@@ -6,6 +6,7 @@ import ./geometry { Vector, up }
 import ./mesh { Mesh, corners_of }
 import ./raster { Window }
 import ./shadow { Surface }
+import ./street
 
 const strip_rows = 16
 
@@ -23,8 +24,7 @@ pub type View {
   pixels: List<Pixel>,
   // One for each triangle and then one for the ground, all turned toward the eye.
   normals: List<Vector>,
-  // In the same order, whether it's the ground or a face that lies on it.
-  is_street: List<Bool>,
+  level: F64,  // the ground's height
 }
 
 // Meshes often have no street, so level ground is drawn at the height `ground`, or else at their
@@ -72,12 +72,7 @@ pub fn View.new(camera: Camera, mesh: Mesh, ground: F64? = none) -> View {
     }
   })
 
-  is_street = parallel.filled_by(normals.size, face => {
-    corners = corners_of(mesh.triangles.get(face) else return true, mesh.vertices)
-    eye.z > level and corners.all(corner => corner.z == level)
-  })
-
-  View { camera, pixels, normals, is_street }
+  View { camera, pixels, normals, level }
 }
 
 // The least z of the faces that have an area, or infinity if none has.
@@ -136,10 +131,15 @@ pub inline fn View.surface(self, index: Int) -> Surface? {
 
 // Says which pixels show `part`, which has some of the scene's faces. The street isn't one of them.
 // Depths are compared, and not faces, since two faces in one place take its pixels by chance.
-pub fn View.pixels_showing(self, part: Mesh) -> List<Bool> {
-  alone = View(@camera, part, ground: F64.infinity())
-  parallel.filled_by(@pixels.size, i => {
-    seen = @pixels[i]
-    alone.pixels[i].nearness > seen.nearness * (1.0 - depth_rounding) and not @is_street[seen.face]
+pub fn pixels_showing(camera: Camera, scene: Mesh, part: Mesh, ground: F64? = none) -> List<Bool> {
+  (whole, alone) = (View(camera, scene, ground), View(camera, part, ground: F64.infinity()))
+
+  // The last face is the ground itself. From under that, nothing is seen as a street.
+  is_street = street.find(scene, whole.level) + [true]
+  is_from_above = camera.frame.origin.z > whole.level
+  parallel.filled_by(whole.pixels.size, i => {
+    seen = whole.pixels[i]
+    alone.pixels[i].nearness > seen.nearness * (1.0 - depth_rounding)
+      and not (is_from_above and is_street[seen.face])
   })
 }
