@@ -1125,3 +1125,36 @@ test "a gentle street is never green, and all that's built on it is" (seed: u32,
   eye = site.center + vec3(20.0 * rng.float() - 10.0, -29.0, 15.0 + rng.float())
   with_tool(() => expect_just_this_green(built, scenes[1], files, eye, site.center))
 }
+
+// A building with a box for each room, which is as deep as the building.
+fn rooms_of(low: Vector, room: Vector, columns: Size, storeys: Size) -> List<Block> {
+  List.filled_by(columns * storeys, i => {
+    start = low + room.times(vec3(F64(i / storeys), 0.0, F64(i % storeys)))
+    Block { low: start, high: start + room }
+  })
+}
+
+fn blocks_text(blocks: [Block]) -> Text {
+  blocks.map(each_block => block_text(each_block.low, each_block.high)).join("")
+}
+
+// The first is the ticket's. In the second, the tower's front holds all of the old one.
+test "all of a tower is green when it's built on the line of a chawl that's pulled down"
+    with scenarios {
+  (chawl, tower) = each(
+    (
+      rooms_of(vec3(-20.0, 0.0, 0.0), vec3(4.0, 10.0, 3.2), 10, 4),
+      rooms_of(vec3(-10.0, 0.0, 0.0), vec3(5.0, 25.0, 3.0), 4, 14),
+    ),
+    (
+      rooms_of(vec3(-10.0, 0.0, 0.0), vec3(20.0, 10.0, 12.0), 1, 1),
+      rooms_of(vec3(-20.0, 0.0, 0.0), vec3(5.0, 25.0, 3.0), 8, 14),
+    ),
+  )
+
+  with_tool(() => {
+    pixels = marked_from_the_south(blocks_text(chawl), blocks_text(tower))
+    expect is_green(pixels[300 * 640 + 320])
+    for y in 100..330 { expect pixels[y * 640 + 270..y * 640 + 370].all(is_green) }
+  })
+}
