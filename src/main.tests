@@ -1158,3 +1158,28 @@ test "all of a tower is green when it's built on the line of a chawl that's pull
     for y in 100..330 { expect pixels[y * 640 + 270..y * 640 + 370].all(is_green) }
   })
 }
+
+// The rooms differ in width or height, and one may be just twice another. A neighbor on the same
+// line is joined to the tower. It's kept, but the files round it and halve its faces differently.
+test "a tower on the old line is all green whatever its rooms, and its neighbor isn't" (
+  seed: u32,
+  site: Site,
+) with scenarios {
+  var rng = random.new(seed), sizes = List<(F64, F64)>()
+  for width in [4.0, 5.0, 10.0] { sizes.extend([(width, 3.0), (width, 3.2), (width, 6.0)]) }
+  rng.shuffle(edit sizes)
+  (old_room, new_room) = (vec3(sizes[0].0, 10.0, sizes[0].1), vec3(sizes[1].0, 15.0, sizes[1].1))
+  old_start = site.center + vec3(F64(rng.below(3)) * old_room.x, 0.0, 0.0)
+  chawl = rooms_of(old_start, old_room, 1 + rng.below(4), 1 + rng.below(2))
+  tower = sides_of(rooms_of(site.center, new_room, 2 + rng.below(2), 5))
+  neighbor = sides_of(rooms_of(site.center - vec3(8.0, 0.0, 0.0), vec3(8.0, 9.0, 6.0), 1, 2))
+  error = jitter(edit rng) * (0.01 * F64(rng.below(2)))
+  files = [
+    obj_text(cut_up(edit rng, sides_of(chawl) + neighbor, 1), point => point + error),
+    obj_text(cut_up(edit rng, tower + neighbor, 1), point => point),
+  ]
+
+  target = site.center + vec3(6.0, 0.0, 6.0)
+  eye = target + vec3(0.0, -20.0, 0.0) + jitter(edit rng)
+  with_tool(() => expect_just_this_green(tower, tower + neighbor, files, eye, target))
+}
