@@ -23,7 +23,8 @@ None.
     balconies are asked for.
 11. Marking the new building changes no count, and no pixel of the view but its own.
 12. With `--mark-new`, every part of a new building that I can see is green, in sun or in shade, and
-    the street isn't. The limit is README.md's rule for telling a street from a roof.
+    the street isn't. The limits are those of README.md's rules for telling a street from a roof,
+    and a kept wall from one that's rebuilt in its place.
 13. A warning changes no count.
 
 ## Other rules
@@ -68,7 +69,8 @@ None.
 - In a day's picture, an outline on any red is black. On other colors it's a darker tone of its own.
 - For `--mark-new`, a face isn't new if it lies on old faces that it replaces, and those still stand
   whole, both to within about 2 cm. So by rule 2, a mesh that's only cut or rounded anew has no green.
-  A tower is green where it's flush with a face that's pulled down, even in part.
+  A tower is green where it's flush with a face that's pulled down, even in part, or where README.md's
+  rule for the old building line says so. Walls within 8 degrees are in the same plane for that.
 - Where a new face and an old one lie in the same place, the green is seen.
 - An eye that's at or below the ground sees no street, so any new face is green to it.
 - The green is the same in sun and in shade, and its outlines are dark green. A day's key has a line

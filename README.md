@@ -75,10 +75,19 @@ Each face is marked whole or not at all. So **a wall that's made taller is green
 it's one face.** If the added part has faces of its own, just those are green. A face that's made
 smaller is green too, since BEFORE doesn't have it.
 
+**A wall on the old building line is new if it's cut at other corners than the old one, and runs on
+into a new wall.** That's one that shares a corner with it, in about the same plane, and the same goes
+for roofs. So a tower is green all over, though its rooms cover the old ones. The limit is that the
+rule goes by corners alone:
+- A face that's rebuilt on just its old corners isn't green. Nor is a wall that's rebuilt to just its
+  old outline.
+- A kept wall turns green if a new one runs on from it, and AFTER also cuts it at other corners.
+  Rounding it, or cutting its faces into triangles, doesn't do that.
+
 ## When the files differ, and the building doesn't
 The two files needn't list a building in the same way. It may be in another order, cut into other
 faces or rounded differently, so long as its surface is the same to about 2 cm. It isn't green then,
-and whichever of its two positions is outermost stands for both, in the shade and in the view. **A
+apart from the limits above, and whichever of its two positions is outermost stands for both, in the shade and in the view. **A
 thin line of color can remain along a shadow's edge,** as where rounding takes away a wire's width. A
 difference of over 2 cm is real.
 
@@ -178,6 +187,7 @@ Refusals:
 - The green pixels are just those where a ray meets the new building first. It's green where it's flush
   with an old wall, and a neighbor that's only cut or rounded anew isn't. The green is far from every
   other color, and keeps its outlines. A gentle street isn't green, however it's cut around a building.
+  A tower on the old line is all green whatever the size of its rooms, and its kept neighbor isn't.
 - The bound of 1.5 texels, against exact rays (src/tracer.tests). The tracer works out its own texel
   sizes. It judges surfaces at any tilt around shadows' edges, at every map size, at coordinates up
   to 8e7 m and up to 10,000 km along the light. It also judges whole views and sloping balconies.

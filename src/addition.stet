@@ -40,11 +40,21 @@ pub fn new_faces(before: Mesh, after: Mesh) -> Mesh {
   // it, and those that lie on it aren't new. One that's flush with a wall that's pulled down is.
   counts = parallel.map(before.triangles, triangle => listings[key_of(triangle, before)])
   is_gone = counts.map(count => count.after == 0)
-  is_pulled_down = faces_off(cover_of(after, i => is_fresh[i]), before, is_gone)
+  fresh_cover = cover_of(after, i => is_fresh[i])
+  is_pulled_down = faces_off(fresh_cover, before, is_gone)
 
   // The second side of a wall may have been cut anew, while its first side is as it was.
   standing = cover_of(before, i => counts[i].after < counts[i].before and not is_pulled_down[i])
-  is_new = faces_off(standing, after, is_fresh)
+  var is_new = faces_off(standing, after, is_fresh)
+
+  // A wall that's cut at other corners, and runs on into a new one, was rebuilt along with that.
+  after.spread(edit is_new, is_fresh, (from, to) => {
+    not is_sliver(after.shape(from))
+      and cover.are_parallel(after.shape(from), after.shape(to))
+      and not is_on_old_corners(after.shape(to), standing, fresh_cover)
+  })
+
+  mark_whole_faces(after, edit is_new)
 
   var added = Mesh { vertices: after.vertices }
   for i, triangle in after.triangles {
@@ -54,6 +64,14 @@ pub fn new_faces(before: Mesh, after: Mesh) -> Mesh {
   }
 
   added
+}
+
+// Whether both files have its corners, and those of the old triangle under its middle. They do if
+// its face is only rounded, or cut into triangles in another way.
+fn is_on_old_corners(shape: Shape, earlier: Cover, later: Cover) -> Bool {
+  under = earlier.shape_at((shape[0] + shape[1] + shape[2]) / 3.0) else return false
+  shape.all(corner => earlier.has_corner(corner, cover.slack))
+    and under.all(corner => later.has_corner(corner, cover.slack))
 }
 
 fn cover_of(mesh: Mesh, is_chosen: fn(Int) -> Bool) -> Cover {
@@ -75,14 +93,17 @@ fn faces_off(cover: Cover, mesh: Mesh, is_changed: [Bool]) -> List<Bool> {
     is_changed[i] and not cover.covers(mesh.shape(i))
   })
 
+  mark_whole_faces(mesh, edit is_off)
+  is_off
+}
+
+fn mark_whole_faces(mesh: Mesh, edit is_marked: [Bool]) {
   // A corner in the middle of an edge can leave a sliver, which says nothing of its face.
   for polygon in mesh.polygons {
-    if any i in polygon.start..polygon.end { is_off[i] and not is_sliver(mesh.shape(i)) } {
-      is_off[polygon.start..polygon.end].fill(true)
+    if any i in polygon.start..polygon.end { is_marked[i] and not is_sliver(mesh.shape(i)) } {
+      is_marked[polygon.start..polygon.end].fill(true)
     }
   }
-
-  is_off
 }
 
 fn is_sliver(shape: Shape) -> Bool {

@@ -19,7 +19,7 @@ fn normal_of(shape: Shape) -> Vector {
 }
 
 // To 8 degrees, since rounding tilts a small face by a few.
-fn are_parallel(shape: Shape, other: Shape) -> Bool {
+pub fn are_parallel(shape: Shape, other: Shape) -> Bool {
   normal_of(shape).dot(normal_of(other)).abs() > 0.99
 }
 
@@ -31,7 +31,7 @@ pub fn Cover.of(shapes: [Shape]) -> Cover {
 }
 
 // Any shape that's within the slack of the point.
-fn Cover.shape_at(self, point: Vector) -> Shape? {
+pub fn Cover.shape_at(self, point: Vector) -> Shape? {
   found = try @tree.find(boxes.around([point]), i => {
     not is_past_an_edge(@shapes[i], point)
       and bounds_of(@shapes[i]).all(bound => bound.excess(point) <= 0.0)
