@@ -162,14 +162,20 @@ In a day:
 If nothing is built:
 - If the two meshes have exactly the same vertices and faces in the same order, no pixel or sample is
   newly shaded or newly lit, and no balcony loses or gains a minute. Listing them in another order,
-  and coloring the pixels, are only tested. Rounding them differently isn't covered.
+  rounding or cutting them differently, and coloring the pixels, are only tested.
+- Allowing for rounding and for faces that aren't flat leaves two such meshes just as they are.
 - If each of AFTER's triangles is also in BEFORE, no face counts as new, whatever is pulled down or
-  reordered. Telling that two triangles have the same corners is only tested.
+  reordered. That's once the faces that aren't flat have been cut alike. Doing that, and telling that
+  two triangles have the same corners, are only tested.
+
+If the files round a surface differently:
+- Allowing for it only adds triangles to each scene, and moves or removes none. Which ones it adds is
+  only tested.
 
 With `--mark-new`:
 - The pixels that were found to show the new building turn green, in sun or in shade. No other pixel
   of the view changes, and no table depends on which were found. **Finding them is only tested,** so
-  it isn't proved that all of the new building is green. REVIEWS.md has a case where it isn't.
+  it isn't proved that all of the new building is green. "The new building" gives the limits.
 
 Refusals:
 - If `--eye` is at or below `--ground`, the run is refused and no picture is saved. Its message and

@@ -2,7 +2,7 @@
 // quick.
 import parallel
 import ./bins
-import ./mesh { Mesh, Spot, key_of }
+import ./mesh { Mesh, Spot, key_of, spots_of }
 
 const bin_bits = 8
 
@@ -10,12 +10,15 @@ const bin_bits = 8
 pub data Difference { before: List<Int>, after: List<Int> }
 
 pub fn Difference.between(before: Mesh, after: Mesh) -> Difference {
+  claim if identical(before, after) { result.before.is_empty() and result.after.is_empty() }
+
   // Two files mostly begin and end alike, and that part needs no search.
   (before_size, after_size) = (before.triangles.size, after.triangles.size)
   shorter = min(before_size, after_size)
-  start = count_while(shorter, i => before.shape(i) == after.shape(i))
+  start = count_while(shorter, i => spots_of(before.shape(i)) == spots_of(after.shape(i)))
+  if start == before_size == after_size { return Difference { before: [], after: [] } }
   tail = count_while(shorter - start, i => {
-    before.shape(before_size - 1 - i) == after.shape(after_size - 1 - i)
+    spots_of(before.shape(before_size - 1 - i)) == spots_of(after.shape(after_size - 1 - i))
   })
 
   (of_before, of_after) = (binned(before, start, tail), binned(after, start, tail))

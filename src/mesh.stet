@@ -36,10 +36,13 @@ fn spot_of(point: Vector) -> Spot {
   ((point.x + 0.0).bits(), (point.y + 0.0).bits(), (point.z + 0.0).bits())
 }
 
+pub inline fn spots_of(shape: [Vector; 3]) -> [Spot; 3] {
+  [spot_of(shape[0]), spot_of(shape[1]), spot_of(shape[2])]
+}
+
 // This is the same however a file numbers or orders a triangle's corners.
 pub fn key_of(triangle: Triangle, mesh: Mesh) -> [Spot; 3] {
-  [a, b, c] = corners_of(triangle, mesh.vertices)
-  var spots = [spot_of(a), spot_of(b), spot_of(c)]
+  var spots = spots_of(corners_of(triangle, mesh.vertices))
   spots.sort()
   spots
 }
@@ -50,6 +53,9 @@ fn joint_of(point: Vector) -> Spot { spot_of(point.map(x => (x * 100.0 + 0.318).
 
 // Marks each open triangle that shares a corner with a marked one that leads to it, and so on.
 pub fn Mesh.spread(self, edit is_marked: [Bool], is_open: [Bool], leads_to: fn(Int, Int) -> Bool) {
+  // Marks only spread from others.
+  claim if not (old is_marked).has(true) { not is_marked.has(true) }
+
   var waiting = List<Int>(), open_at = Map<Spot, List<Int>>()
   for i in 0..@triangles.size {
     if is_marked[i] {
@@ -60,6 +66,8 @@ pub fn Mesh.spread(self, edit is_marked: [Bool], is_open: [Bool], leads_to: fn(I
   }
 
   while waiting.pop() is some(from) {
+    invariant if not (old is_marked).has(true) { waiting.is_empty() and not is_marked.has(true) }
+
     for corner in @shape(from) {
       edit neighbors = open_at.get(joint_of(corner)) else continue
       for to in neighbors {

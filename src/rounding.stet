@@ -10,10 +10,25 @@ import ./mesh { Mesh }
 
 // Returns the scenes before and after.
 pub fn share_surfaces(take before: Mesh, take after: Mesh) -> (Mesh, Mesh) {
+  // Two identical files are left just as they are.
+  claim if identical(old before, old after) {
+    identical(result.0, old before) and identical(result.1, old after)
+  }
+
+  // Nothing is moved or taken away, so no light gets in where a file lets none.
+  claim begins_with(result.0, old before) and begins_with(result.1, old after)
+
   differing = Difference.between(before, after)
   earlier = parallel.map(differing.before, i => before.shape(i))
   later = parallel.map(differing.after, i => after.shape(i))
   (extended(before, shared_parts(later, earlier)), extended(after, shared_parts(earlier, later)))
+}
+
+spec fn begins_with(scene: Mesh, own: Mesh) -> Bool {
+  own.vertices.size <= scene.vertices.size
+    and own.triangles.size <= scene.triangles.size
+    and identical(scene.vertices[..own.vertices.size], own.vertices[..])
+    and scene.triangles[..own.triangles.size] == own.triangles[..]
 }
 
 // What the other scene has of each shape.

@@ -10,6 +10,11 @@ import ./mesh { Mesh, Triangle, Walk, Warped }
 // Returns the scenes before and after. AFTER's faces follow BEFORE's first, so all that's left for
 // BEFORE's to follow is a pair of triangles. Each keeps its own vertices, so that no crack opens.
 pub fn cut_alike(take before: Mesh, take after: Mesh) -> (Mesh, Mesh) {
+  // Two identical files are left just as they are.
+  claim if identical(old before, old after) {
+    identical(result.0, old before) and identical(result.1, old after)
+  }
+
   if before.warped.is_empty() and after.warped.is_empty() { return (before, after) }
   differing = Difference.between(before, after)
   recut = follow(after, differing.after, before, differing.before)
@@ -18,6 +23,8 @@ pub fn cut_alike(take before: Mesh, take after: Mesh) -> (Mesh, Mesh) {
 
 // Cuts the scene's faces as the model has them. Each comes with the triangles that may differ.
 fn follow(take scene: Mesh, differing: [Int], model: Mesh, model_differing: [Int]) -> Mesh {
+  claim if differing.is_empty() { identical(result, old scene) }
+
   faces = warped_among(scene, differing)
   if faces.is_empty() { return scene }
   guide = Guide(model, model_differing)
@@ -34,6 +41,8 @@ fn follow(take scene: Mesh, differing: [Int], model: Mesh, model_differing: [Int
 
 // The warped faces that have any of these triangles.
 fn warped_among(scene: Mesh, triangles: [Int]) -> List<Warped> {
+  claim if triangles.is_empty() { result.is_empty() }
+
   var is_listed = List.filled(scene.triangles.size, false)
   for i in triangles { is_listed[i] = true }
   scene.warped.filter(face => is_listed[face.start..face.end()].has(true))
