@@ -86,10 +86,13 @@ rule goes by corners alone:
 
 ## When the files differ, and the building doesn't
 The two files needn't list a building in the same way. It may be in another order, cut into other
-faces or rounded differently, so long as its surface is the same to about 2 cm. It isn't green then,
-apart from the limits above, and whichever of its two positions is outermost stands for both, in the shade and in the view. **A
-thin line of color can remain along a shadow's edge,** as where rounding takes away a wire's width. A
-difference of over 2 cm is real.
+faces or rounded differently, so long as its surface is the same to about 2 cm. Whichever of its two
+positions is outermost then stands for both, in the shade and in the view. **A thin line of color can
+remain along a shadow's edge,** as where rounding takes away a wire's width. A larger difference is
+real.
+
+Such a building isn't green either, apart from the limits above and one open bug. If one file has it
+as touching blocks and the other as one solid, a wall that's partly inside it can be (REVIEWS.md).
 
 A face that isn't flat, such as a warped roof or a cell of terrain, gets its shape from how it's cut:
 - If both files have it on the same corners, to about 2 cm, BEFORE's shape stands for both.
@@ -130,10 +133,11 @@ costs as much as its suns. For a million triangles, December's 65 take 5 s, or 4
 At the largest sizes, the 11 of `--step 60` take 33 s and 5.6 GB. `--mark-new` adds 0.4 s to a million
 triangles, or 1.2 s if none of them is the same in both files.
 
-If the files round all of a million triangles differently, matching them adds 1.1 s and 400 MB, and
-each sun takes twice as long. **Long slivers that are both rounded and cut anew are slow to match:** a
-disk that's a fan of 8,000 from another corner takes 25 s. With `--mark-new`, so does one that's only
-cut anew.
+A million triangles that the files list in another order take 0.15 s more. If all are rounded
+differently, matching them adds 1.2 s and 400 MB, and each sun has twice as many to draw. Terrain of
+that size that's reshaped by a few centimeters all over takes 5 s and 2 GB. **Long slivers that are
+both rounded and cut anew are slow to match:** a disk that's a fan of 8,000 from another corner takes
+25 s. With `--mark-new`, so does one that's only cut anew.
 
 ## What's proved
 The proofs don't cover reading the files, cutting faces into triangles, printing the tables or saving

@@ -1,5 +1,4 @@
-// Finds the triangles that aren't exactly the same in two scenes. Most are, so this has to be
-// quick.
+// Finds the triangles that aren't exactly the same in two scenes. Every run waits for this.
 import parallel
 import ./bins
 import ./mesh { Mesh, Spot, key_of, spots_of }
