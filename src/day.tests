@@ -2,7 +2,7 @@ import random { Rng }
 import vectors { vec3 }
 import ./balcony { Balcony }
 import ./blocks { Block, mesh_of, random_blocks }
-import ./camera { Camera }
+import ./camera { camera_at }
 import ./geometry { up }
 import ./tracer { jitter }
 import ./view { View }
@@ -51,7 +51,7 @@ fn random_sun(edit rng: Rng) -> Sun? {
 }
 
 fn Trial.study(self, balconies: [Balcony], width: Int = 8, height: Int = 6) -> Study {
-  camera = Camera.aimed(vec3(0.0, 60.0, 60.0), up, 90.0, width, height) else panic("they're apart")
+  camera = camera_at(vec3(0.0, 60.0, 60.0), up, 90.0, width, height)
   Study {
     before: mesh_of(@before),
     after: mesh_of(@after),

@@ -4,6 +4,7 @@ import time
 import vectors { vec3 }
 import server/scenarios { CommandResult, read_file_bytes, run_command, write_file }
 import ./blocks { Block, block, random_blocks, trace_ray }
+import ./camera { camera_at }
 import ./exports { Face, cut_up, obj_text, point_text, sides_of, to_centimeters, turned }
 import ./geometry { up }
 import ./png_reader { read_pixels }
@@ -133,8 +134,7 @@ test "saves a picture for each sun" with scenarios {
 // The parts are checked in their own tests. This checks that the command gives them the right
 // things.
 test "a picture shows the scene after, under its own sun, as the options ask" with scenarios {
-  camera = Camera.aimed(vec3(0.0, 5.0, 1.5), vec3(0.0, 0.0, 0.0), 100.0, 24, 16)
-    else panic("they're apart")
+  camera = camera_at(vec3(0.0, 5.0, 1.5), vec3(0.0, 0.0, 0.0), 100.0, 24, 16)
   (before, after) = (obj.parse(old_wall), obj.parse(new_wall))
   site = Study {
     before,
@@ -573,8 +573,7 @@ test "a day prints nothing without balconies, or if its picture can't be saved" 
 // Looking up from above the towers, every pixel is sky.
 test "a day's picture has its own date's key below the view, if it's wide enough" with scenarios {
   (width, height) = each((639, 3), (640, 3 + 148))
-  camera = Camera.aimed(vec3(0.0, 0.0, 99.0), vec3(0.0, 1.0, 100.0), 75.0, width, 3)
-    else panic("they're apart")
+  camera = camera_at(vec3(0.0, 0.0, 99.0), vec3(0.0, 1.0, 100.0), 75.0, width, 3)
   sky = picture.paint_day(View(camera, Mesh {}), List.filled(width * 3, day.Minutes {}))
   with_tool(() => {
     view = "--eye 0,0,99 --look-at 0,1,100 --width {width} --height 3"
@@ -678,7 +677,7 @@ fn expect_just_towers_to_be_marked(arguments: Str, name: Str, table_text: Str) {
   expect saved_pictures() == ["out/{name}.png"]
 
   eye = vec3(0.0, 22.0, 6.0)
-  camera = Camera.aimed(eye, vec3(0.0, 0.0, 6.0), 75.0, 640, 400) else panic("they're apart")
+  camera = camera_at(eye, vec3(0.0, 0.0, 6.0), 75.0, 640, 400)
   towers = [-20.0, 8.0].map(x => Block { low: vec3(x, -6.0, 0.0), high: vec3(x + 10.0, 6.0, 60.0) })
   for i, color in pixels_of(name)[..640 * 400] {
     is_tower = trace_ray(towers, eye, camera.ray(i % 640, i / 640)) is not none
@@ -1087,7 +1086,7 @@ fn expect_just_this_green(
 ) {
   view = "--eye {point_text(eye)} --look-at {point_text(target)} --width 24 --height 16"
   expect compare(files[0], files[1], "", "{view} --sun 150,40 --mark-new").exit_code == 0
-  camera = Camera.aimed(eye, target, 75.0, 24, 16) else panic("they're apart")
+  camera = camera_at(eye, target, 75.0, 24, 16)
   for i, color in pixels_of("sun-150-40") {
     ray = camera.ray(i % 24, i / 24)
     expect is_green(color)

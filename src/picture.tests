@@ -1,5 +1,5 @@
 import random
-import ./camera { Camera }
+import ./camera { camera_at }
 import ./geometry { up }
 import ./view { pixels_showing }
 import ./tracer { jitter, mesh_of_panels, random_panels }
@@ -29,7 +29,7 @@ table name_for(exposure: Exposure) -> Str {
 test "each pixel has its own answer's color, whichever way its surface faces" (seed: u32) {
   var rng = random.new(seed)
   scene = mesh_of_panels(random_panels(edit rng, up, 9.0, 6))
-  camera = Camera.aimed(jitter(edit rng) * 9.0, up, 120.0, 15, 11) else panic("they're apart")
+  camera = camera_at(jitter(edit rng) * 9.0, up, 120.0, 15, 11)
   view = View(camera, scene)
   sun = Sun { azimuth: 360.0 * rng.float(), altitude: 1.0 + 89.0 * rng.float() }
   exposures = List.filled_by(view.pixel_count(), _ => Exposure.all[rng.below(4)])
@@ -77,7 +77,7 @@ test "a day's colors are cream, slate, and reds and golds that go from pale to d
 test "a day's pixel has its own shade, whichever way its surface faces" (seed: u32) {
   var rng = random.new(seed)
   scene = mesh_of_panels(random_panels(edit rng, up, 9.0, 6))
-  camera = Camera.aimed(jitter(edit rng) * 9.0, up, 120.0, 15, 11) else panic("they're apart")
+  camera = camera_at(jitter(edit rng) * 9.0, up, 120.0, 15, 11)
   view = View(camera, scene)
   kinds = one_of_each()
   minutes = List.filled_by(view.pixel_count(), _ => kinds[rng.below(kinds.size)])
@@ -115,7 +115,7 @@ test "the green and its outline are far from each other, from every shade and fr
 test "marking turns just the new pixels green, and keeps their outlines" (seed: u32) {
   var rng = random.new(seed)
   panels = random_panels(edit rng, up, 9.0, 6)
-  camera = Camera.aimed(jitter(edit rng) * 9.0, up, 120.0, 15, 11) else panic("they're apart")
+  camera = camera_at(jitter(edit rng) * 9.0, up, 120.0, 15, 11)
   view = View(camera, mesh_of_panels(panels))
   is_new = pixels_showing(view.camera, mesh_of_panels(panels), mesh_of_panels(panels[..3]))
   plain = paint_day(view, List.filled(view.pixel_count(), Minutes {}))

@@ -2,7 +2,7 @@ import random { Rng }
 import vectors { vec3 }
 import ./balcony
 import ./blocks { Block, block, mesh_of, random_blocks }
-import ./camera { Camera }
+import ./camera { Camera, camera_at }
 import ./geometry { Vector, up }
 import ./picture
 import ./raster { grid_offset }
@@ -13,7 +13,7 @@ const noon = Sun { azimuth: 180.0, altitude: 45.0 }
 
 // A balcony that's 4 m square, just north of the viewer.
 fn study_of(before: [Block], after: [Block], target: Vector) -> Study {
-  camera = Camera.aimed(vec3(0.0, 0.0, 8.0), target, 90.0, 4, 4) else panic("they're apart")
+  camera = camera_at(vec3(0.0, 0.0, 8.0), target, 90.0, 4, 4)
   marked = balcony.parse("a -2,1,0 2,1,0 2,5,0") catch _ { panic("it's valid") }
   Study {
     before: mesh_of(before),
@@ -99,7 +99,7 @@ fn Trial.outcome(self) -> Outcome {
   })
 
   marked = balcony.parse(lines.join("\n")) catch _ { panic("they're valid") }
-  camera = Camera.aimed(@eye, @target, @fov, columns, rows) else panic("they're apart")
+  camera = camera_at(@eye, @target, @fov, columns, rows)
   study = Study {
     before: mesh_of_panels(@before),
     after: mesh_of_panels(@after),
@@ -300,7 +300,7 @@ test "neither the sun nor the eye sees through a seam that's lined up with it" (
     expect plan.compare(roof, roof).count(sample => sample != :always_shaded) == 0
   } else {
     side = 32 + rng.below(2)
-    view = View(Camera.aimed(eye, eye + up, 60.0, side, side) else panic("they're apart"), roof)
+    view = View(camera_at(eye, eye + up, 60.0, side, side), roof)
     for i in 0..view.pixel_count() { expect view.surface(i) is not none }
   }
 }
@@ -330,8 +330,7 @@ fn expect_basements_to_change_nothing(seed: u32, site: Site) {
   scenes: List<List<Block>> = [random_blocks(edit rng, 6), random_blocks(edit rng, 6)]
   dug_scenes = scenes.map(scene => with_basements(edit rng, scene))
   eye = street + jitter(edit rng) * 20.0 + up * 20.1
-  camera =
-    Camera.aimed(eye, street + jitter(edit rng) * 20.0, 75.0, 24, 20) else panic("they're apart")
+  camera = camera_at(eye, street + jitter(edit rng) * 20.0, 75.0, 24, 20)
   sun = Sun { azimuth: F64(rng.below(360)), altitude: F64(1 + rng.below(90)) }
   plain = study_on(street, scenes, camera, none)
   dug = study_on(street, dug_scenes, camera, street.z)

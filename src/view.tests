@@ -1,10 +1,11 @@
 import random
 import vectors { vec3 }
 import ./blocks { Block, block, mesh_of, random_blocks, trace_ray }
+import ./camera { camera_at }
 import ./tracer { Panel, Site, first_hit, jitter, mesh_of_panels, random_panels }
 
 fn view_of(scene: [Block], eye: Vector, target: Vector, width: Int, height: Int) -> View {
-  View(Camera.aimed(eye, target, 90.0, width, height) else panic("they're apart"), mesh_of(scene))
+  View(camera_at(eye, target, 90.0, width, height), mesh_of(scene))
 }
 
 test "each pixel shows what a ray tracer finds there" (seed: u32) {
@@ -62,8 +63,6 @@ test "a closed room has no cracks, even with its edges on pixels' centers" {
   }
 }
 
-expect Camera.aimed(up, up, 90.0, 1, 1) is none
-
 // The picture's one pixel looks at the spot. The only building is behind the viewer.
 test "the bare ground is at the lowest vertex, and ends 20 km from the viewer" {
   (distance, is_ground) = each((3.0, true), (900.0, true), (19_990.0, true), (20_010.0, false))
@@ -95,7 +94,7 @@ test "points and lines change nothing in the view, wherever they are" (seed: u32
     }
   }
 
-  camera = Camera.aimed(vec3(0.0, -90.0, 9.0), up, 90.0, 19, 19) else panic("they're apart")
+  camera = camera_at(vec3(0.0, -90.0, 9.0), up, 90.0, 19, 19)
   (expected, found) = (View(camera, plain), View(camera, littered))
   for i in 0..expected.pixel_count() { expect found.surface(i) == expected.surface(i) }
 }
@@ -106,7 +105,7 @@ test "a given ground hides what's beyond it, out to 20 km from the viewer" {
   floor = Block { low: vec3(-1e5, -1e5, -8.0), high: vec3(1e5, 1e5, -7.0) }
   eye = vec3(0.0, 0.0, 30.0)
   target = target_for(eye, vec3(0.6 * distance, 0.8 * distance, 2.0), 1)
-  camera = Camera.aimed(eye, target, 90.0, 1, 1) else panic("they're apart")
+  camera = camera_at(eye, target, 90.0, 1, 1)
   surface = View(camera, mesh_of([floor]), ground: 2.0).surface(0) else panic("it's a hole")
   expect surface.point.z.is_near(z, 1e-4)
 }
@@ -119,7 +118,7 @@ test "a level face at just the ground's height is seen whole" (seed: u32, site: 
   across = up.cross(along)
   street = mesh_of_panels([Panel { corner: center - (along + across) * 0.5, along, across }])
   eye = center + jitter(edit rng) * 9.0 + up * 9.1
-  camera = Camera.aimed(eye, center, 90.0, 19, 19) else panic("they're apart")
+  camera = camera_at(eye, center, 90.0, 19, 19)
   (bare, found) = (View(camera, street, ground: -1e8), View(camera, street, ground: center.z))
   expect bare.surface(9 * 19 + 9) is not none
   for i, pixel in bare.pixels {
@@ -133,7 +132,7 @@ test "a part is shown at just the pixels where a ray meets it first" (seed: u32,
   part = random_panels(edit rng, site.center, 9.0, 3)
   scene = random_panels(edit rng, site.center, 9.0, 3) + part
   eye = site.center + jitter(edit rng) * 9.0 + up * 9.1
-  camera = Camera.aimed(eye, site.center, 90.0, 19, 19) else panic("they're apart")
+  camera = camera_at(eye, site.center, 90.0, 19, 19)
   shown = pixels_showing(camera, mesh_of_panels(scene), mesh_of_panels(part), site.center.z)
   maybe_street = part.filter(panel => {
     [panel.along, panel.across].all(edge => edge.z.abs() <= edge.xy().length() / 15.0 + 0.02)
@@ -156,7 +155,7 @@ test "a part is shown whole where it's in the same place as another face" (seed:
   low = Panel { corner: site.center, along, across: up * 6.0 }
   tall = Panel { ..low, across: up * 20.0 }
   eye = low.at(0.5, 0.5) + low.normal() * 9.0 + jitter(edit rng)
-  camera = Camera.aimed(eye, low.at(0.5, 0.5), 90.0, 19, 19) else panic("they're apart")
+  camera = camera_at(eye, low.at(0.5, 0.5), 90.0, 19, 19)
   scene = mesh_of_panels(each([low, tall], [tall, low]))
   for i, is_shown in pixels_showing(camera, scene, mesh_of_panels([tall])) {
     expect is_shown == (first_hit([tall], eye, camera.ray(i % 19, i / 19), 0.01) is not none)
@@ -180,7 +179,7 @@ test "a level face is the street if it's at the ground's height, and seen from a
   ])
 
   for (eye_height, ground, is_shown) in cases {
-    camera = Camera.aimed(up * eye_height, up, 90.0, 1, 1) else panic("they're apart")
+    camera = camera_at(up * eye_height, up, 90.0, 1, 1)
     expect pixels_showing(camera, slab, slab, ground) == [is_shown]
   }
 }
