@@ -1,7 +1,7 @@
 import random { Rng }
 import vectors { vec2, vec3 }
-import ./blocks { Block, block, mesh_of, random_blocks }
-import ./exports { cut_up, obj_text, sides_of, to_centimeters, turned }
+import ./blocks { Block, block, mesh_of, random_blocks, sides_of }
+import ./exports { cut_up, obj_text, to_centimeters, turned }
 import ./geometry { Vector, up }
 import ./mesh { corners_of }
 import ./obj

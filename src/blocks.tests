@@ -3,6 +3,7 @@ import random { Rng }
 import vectors { vec3 }
 import ./geometry { Vector }
 import ./mesh { Mesh }
+import ./tracer { Panel }
 
 pub data Block { low: Vector, high: Vector }
 
@@ -17,24 +18,34 @@ pub fn random_blocks(edit rng: Rng, count: Size) -> List<Block> {
   })
 }
 
+fn Block.corners(self) -> List<Vector> {
+  ends = [@low, @high]
+  List.filled_by(8, i => vec3(ends[i % 2].x, ends[i / 2 % 2].y, ends[i / 4].z))
+}
+
+// The corners of the bottom, the top, and the south, north, west and east walls.
+const sides = [[0, 1, 3, 2], [4, 5, 7, 6], [0, 1, 5, 4], [2, 3, 7, 6], [0, 2, 6, 4], [1, 3, 7, 5]]
+
+// Its corners, in order around it.
+pub type Face = List<Vector>
+
+pub fn faces_of(blocks: [Block]) -> List<Face> {
+  blocks.flat_map(each_block => sides.map(side => side.map(i => each_block.corners()[i])))
+}
+
+pub fn sides_of(blocks: [Block]) -> List<Panel> {
+  faces_of(blocks).map(face => {
+    Panel { corner: face[0], along: face[1] - face[0], across: face[3] - face[0] }
+  })
+}
+
 pub fn mesh_of(blocks: [Block]) -> Mesh {
   var mesh = Mesh {}
   for each_block in blocks {
     first = mesh.vertices.size
-    ends = [each_block.low, each_block.high]
-    for i in 0..8 {
-      mesh.vertices.push(vec3(ends[i % 2].x, ends[i / 2 % 2].y, ends[i / 4].z))
-    }
-
-    for face in [
-      [0, 1, 3, 2],
-      [4, 5, 7, 6],
-      [0, 1, 5, 4],
-      [2, 3, 7, 6],
-      [0, 2, 6, 4],
-      [1, 3, 7, 5],
-    ] {
-      mesh.add_face(face.map(i => u32(first + i))) catch _ { panic("a rectangle isn't tangled") }
+    mesh.vertices.extend(each_block.corners())
+    for side in sides {
+      mesh.add_face(side.map(i => u32(first + i))) catch _ { panic("a rectangle isn't tangled") }
     }
   }
 

@@ -1,5 +1,6 @@
 import random { Rng }
 import vectors { vec3 }
+import ./exports { cut_up, to_centimeters }
 import ./tracer { Panel, Site, jitter }
 
 // A square at any tilt, from 8 to 80 m wide.
@@ -9,24 +10,15 @@ fn random_square(edit rng: Rng, site: Site) -> Panel {
   Panel { corner: site.center + jitter(edit rng), along, across }
 }
 
-// Cuts it into a grid of cells, and each of those along either diagonal.
+// Cuts it into a grid of triangles.
 fn tiles_of(edit rng: Rng, panel: Panel) -> List<Shape> {
-  (columns, rows) = (1 + rng.below(8), 1 + rng.below(8))
-  var tiles = List<Shape>()
-  for i in 0..columns * rows {
-    corner = panel.at(F64(i % columns) / F64(columns), F64(i / columns) / F64(rows))
-    cell = Panel { corner, along: panel.along / F64(columns), across: panel.across / F64(rows) }
-    [a, b, c, d] = cell.corners()
-    tiles.extend(if rng.chance(0.5) { [[a, b, c], [a, c, d]] } else { [[a, b, d], [d, c, b]] })
-  }
-
-  tiles
+  cut_up(edit rng, [panel], 8).flat_map(face => {
+    List.filled_by<Shape>(face.size - 2, i => [face[0], face[i + 1], face[i + 2]])
+  })
 }
 
 fn rounded(shape: Shape) -> Shape {
-  [a, b, c] =
-    shape.map(corner => corner.map(x => (x * 100.0).round() / 100.0)) else panic("it has three")
-  [a, b, c]
+  [to_centimeters(shape[0]), to_centimeters(shape[1]), to_centimeters(shape[2])]
 }
 
 test "a wall covers itself, however it's cut, and if it's rounded to centimeters" (

@@ -1,36 +1,28 @@
 // Writes one scene in the different ways that modelers' files have it.
 import random { Rng }
 import vectors { vec2, vec3 }
-import ./blocks { Block }
+import ./blocks { Block, Face, faces_of }
 import ./geometry { Vector }
 import ./tracer { Panel }
 
-// Its corners, in order around it.
-pub type Face = List<Vector>
-
-pub fn sides_of(blocks: [Block]) -> List<Panel> {
-  blocks.flat_map(each_block => {
-    size = each_block.high - each_block.low
-    edges = [vec3(size.x, 0.0, 0.0), vec3(0.0, size.y, 0.0), vec3(0.0, 0.0, size.z)]
-    List.filled_by(6, side => {
-      corner = each_block.low + edges[side % 3] * F64(side / 3)
-      Panel { corner, along: edges[(side + 1) % 3], across: edges[(side + 2) % 3] }
-    })
-  })
-}
+// A cell is one face, or two on either diagonal. One pair of halves winds both ways.
+const ways_to_cut: List<List<List<Int>>> = [
+  [[0, 1, 2, 3]],
+  [[0, 1, 2], [0, 2, 3]],
+  [[0, 1, 3], [3, 2, 1]],
+]
 
 // Each panel becomes a grid of up to `most_cuts` cells each way, and a cell is one or two faces.
 pub fn cut_up(edit rng: Rng, panels: [Panel], most_cuts: Int = 3) -> List<Face> {
   var faces = List<Face>()
   for panel in panels {
-    cuts = 1 + rng.below(most_cuts)
-    for cell in 0..cuts * cuts {
+    (columns, rows) = (1 + rng.below(most_cuts), 1 + rng.below(most_cuts))
+    for cell in 0..columns * rows {
       corners = [(0, 0), (1, 0), (1, 1), (0, 1)].map(((u, v)) => {
-        panel.at(F64(cell % cuts + u) / F64(cuts), F64(cell / cuts + v) / F64(cuts))
+        panel.at(F64(cell % columns + u) / F64(columns), F64(cell / columns + v) / F64(rows))
       })
 
-      ways: List<List<List<Int>>> = [[[0, 1, 2, 3]], [[0, 1, 3], [1, 2, 3]]]
-      for face in ways[rng.below(2)] { faces.push(face.map(i => corners[i])) }
+      for face in ways_to_cut[rng.below(ways_to_cut.size)] { faces.push(face.map(i => corners[i])) }
     }
   }
 
@@ -58,3 +50,8 @@ pub fn obj_text(faces: [Face], place: fn(Vector) -> Vector) -> Text {
 
   text
 }
+
+pub fn blocks_text(blocks: [Block]) -> Text { obj_text(faces_of(blocks), point => point) }
+
+// The OBJ file of one upright block.
+pub fn block_text(low: Vector, high: Vector) -> Text { blocks_text([Block { low, high }]) }

@@ -3,9 +3,9 @@ import random { Rng }
 import time
 import vectors { vec3 }
 import server/scenarios { CommandResult, read_file_bytes, run_command, write_file }
-import ./blocks { Block, block, random_blocks, trace_ray }
+import ./blocks { Block, Face, block, faces_of, random_blocks, sides_of, trace_ray }
 import ./camera { camera_at }
-import ./exports { Face, cut_up, obj_text, point_text, sides_of, to_centimeters, turned }
+import ./exports { block_text, blocks_text, cut_up, obj_text, point_text, to_centimeters, turned }
 import ./geometry { up }
 import ./png_reader { read_pixels }
 import ./tracer { Panel, Site, first_hit, jitter }
@@ -213,15 +213,6 @@ test "a vertex that's in no face doesn't move the street's shadows" with scenari
     expect shadow("old surveyed --sun 180,45") == CommandResult {}
     expect read_file_bytes("out/sun-180-45.png") == plain
   })
-}
-
-// An upright block, as the lines of an OBJ file.
-fn block_text(low: Vector, high: Vector) -> Text {
-  ends = [low, high]
-  corners = List.filled_by(8, i => "v {ends[i % 2].x} {ends[i / 2 % 2].y} {ends[i / 4].z}\n")
-  corners.join("")
-    + "f -8 -6 -5 -7\nf -4 -3 -1 -2\nf -8 -7 -3 -4\nf -6 -2 -1 -5\nf -8 -4 -2 -6\n"
-    + "f -7 -5 -1 -3\n"
 }
 
 // The work adds a tower from z = -9 to z = 20. The picture is one pixel.
@@ -1042,7 +1033,7 @@ test "just the floors with a face from 1 to 30 cm over their middle are warned o
 // Four faces, which run from the sides of a square of 160 m to the sides of a footprint.
 fn street_around(building: Block, height_at: fn(Vector) -> F64) -> Text {
   square = Block { low: vec3(-80.0, -80.0, 0.0), high: vec3(80.0, 80.0, 0.0) }
-  (outer, inner) = (sides_of([square])[2].corners(), sides_of([building])[2].corners())
+  (outer, inner) = (faces_of([square])[0], faces_of([building])[0])
   faces: List<Face> =
     List.filled_by(4, i => [outer[i], outer[(i + 1) % 4], inner[(i + 1) % 4], inner[i]])
   obj_text(faces, point => vec3(point.x, point.y, height_at(point)))
@@ -1059,8 +1050,7 @@ fn expect_green_tower_on_shaded_street(before: Str, after: Str) {
 
 test "a street that falls 1 in 200, and is cut around each building, isn't green" with scenarios {
   files = [cut_chawl, cut_tower].map(building => {
-    street_around(building, point => (point.y + 80.0) / 200.0)
-      + block_text(building.low, building.high)
+    street_around(building, point => (point.y + 80.0) / 200.0) + blocks_text([building])
   })
 
   with_tool(() => expect_green_tower_on_shaded_street(files[0], files[1]))
@@ -1069,7 +1059,7 @@ test "a street that falls 1 in 200, and is cut around each building, isn't green
 test "a level street isn't green when a neighbor reaches 1 mm below it" with scenarios {
   neighbor = block_text(vec3(50.0, 30.0, -0.001), vec3(60.0, 40.0, 9.0))
   files = [cut_chawl, cut_tower].map(building => {
-    bottomless = block_text(building.low, building.high).replace("f -8 -6 -5 -7\n", "")
+    bottomless = obj_text(faces_of([building])[1..], point => point)
     street_around(building, _ => 0.0) + bottomless + neighbor
   })
 
@@ -1131,10 +1121,6 @@ fn rooms_of(low: Vector, room: Vector, columns: Size, storeys: Size) -> List<Blo
     start = low + room.times(vec3(F64(i / storeys), 0.0, F64(i % storeys)))
     Block { low: start, high: start + room }
   })
-}
-
-fn blocks_text(blocks: [Block]) -> Text {
-  blocks.map(each_block => block_text(each_block.low, each_block.high)).join("")
 }
 
 // The first is the ticket's. In the second, the tower's front holds all of the old one.
