@@ -5,6 +5,7 @@ import vectors { vec3 }
 import server/scenarios { CommandResult, read_file_bytes, run_command, write_file }
 import ./blocks { Block, Face, block, faces_of, random_blocks, sides_of, trace_ray }
 import ./camera { camera_at }
+import ./colors { ColorName, name_of }
 import ./exports { block_text, blocks_text, cut_up, obj_text, point_text, to_centimeters, turned }
 import ./geometry { up }
 import ./png_reader { read_pixels }
@@ -597,10 +598,10 @@ fn pixels_of(name: Str) -> List<Rgb> {
   read_pixels(read_file_bytes("out/{name}.png") else panic("expected a picture"))
 }
 
-fn is_green(color: Rgb) -> Bool { color[1] > color[0] and color[1] > color[2] }
+fn colors_of(name: Str) -> List<ColorName> { pixels_of(name).map(name_of) }
 
 fn expect_green_towers_beside_neighbor(pixels: [Rgb]) {
-  expect is_green(pixels[100 * 640 + 30]) and is_green(pixels[100 * 640 + 610])
+  expect name_of(pixels[100 * 640 + 30]) == :green and name_of(pixels[100 * 640 + 610]) == :green
   expect pixels[170 * 640 + 320] == [188, 47, 66] and pixels[170 * 640 + 380] == [226, 218, 204]
 }
 
@@ -631,7 +632,7 @@ test "nothing is green if the work only pulls a building down" with scenarios {
       """
     expect uncover_neighbor("hidden cleared --mark-new --sun 20,15")
       == CommandResult { stdout: expected }
-    expect not pixels_of("sun-20-15").any(is_green)
+    expect not colors_of("sun-20-15").has(:green)
   })
 }
 
@@ -652,9 +653,9 @@ test "the towers are green under every sun, even if they come first in their fil
       """
     expect uncover_neighbor("cleared reordered --mark-new --sun 25,35 --sun 150,42")
       == CommandResult { stdout: expected }
-    (in_sun, in_shade) = (pixels_of("sun-25-35"), pixels_of("sun-150-42"))
-    expect_green_towers_beside_neighbor(in_sun)
-    expect in_shade.map(is_green) == in_sun.map(is_green)
+    expect_green_towers_beside_neighbor(pixels_of("sun-25-35"))
+    (in_sun, in_shade) = (colors_of("sun-25-35"), colors_of("sun-150-42"))
+    expect in_shade.map(color => color == :green) == in_sun.map(color => color == :green)
   })
 }
 
@@ -662,7 +663,7 @@ test "the towers are green under every sun, even if they come first in their fil
 fn expect_just_towers_to_be_marked(arguments: Str, name: Str, table_text: Str) {
   expect uncover_neighbor("hidden built {arguments}") == CommandResult { stdout: table_text }
   plain = pixels_of(name)
-  expect not plain.any(is_green)
+  expect not plain.map(name_of).has(:green)
   expect uncover_neighbor("hidden built {arguments} --mark-new")
     == CommandResult { stdout: table_text }
   expect saved_pictures() == ["out/{name}.png"]
@@ -672,7 +673,7 @@ fn expect_just_towers_to_be_marked(arguments: Str, name: Str, table_text: Str) {
   towers = [-20.0, 8.0].map(x => Block { low: vec3(x, -6.0, 0.0), high: vec3(x + 10.0, 6.0, 60.0) })
   for i, color in pixels_of(name)[..640 * 400] {
     is_tower = trace_ray(towers, eye, camera.ray(i % 640, i / 640)) is not none
-    expect if is_tower { is_green(color) } else { color == plain[i] }
+    expect if is_tower { name_of(color) == :green } else { color == plain[i] }
   }
 }
 
@@ -713,10 +714,6 @@ test "marking a moment changes the towers' pixels, and no other pixel or count" 
   })
 }
 
-fn is_cream(color: Rgb) -> Bool { color[0] > color[1] > color[2] > 190 }
-fn is_gold(color: Rgb) -> Bool { color[0] > color[1] and Int(color[1]) > Int(color[2]) + 80 }
-fn is_red(color: Rgb) -> Bool { Int(color[0]) > Int(color[1]) + 50 and color[2] >= color[1] }
-
 fn compare(before: Str, after: Str, floors: Str, arguments: Str) -> CommandResult {
   write_file("before", before)
   write_file("after", after)
@@ -742,7 +739,7 @@ test "a wall that's rounded by 4 mm has the sun that it had" with scenarios {
       == CommandResult { stdout: expected }
     pixels = pixels_of("sun-180-40")
     expect pixels[200 * 640 + 320] == [226, 219, 204]
-    expect pixels.count(is_gold) == 0 and pixels.count(is_red) == 0
+    expect not pixels.any(color => name_of(color).shows_change())
   })
 }
 
@@ -752,7 +749,7 @@ test "a wall that's rounded by 4 mm gains no minutes in a day" with scenarios {
     expect compare(house_from(9.996), house_from(10.0), "", whole_day).exit_code == 0
     pixels = pixels_of("day-2027-12-21")[..640 * 400]
     expect pixels[200 * 640 + 320] == [246, 238, 222]
-    expect pixels.count(is_gold) == 0 and pixels.count(is_red) == 0
+    expect not pixels.any(color => name_of(color).shows_change())
   })
 }
 
@@ -774,7 +771,7 @@ test "a tower that's 3 cm behind an old wall is green above it, and hidden by it
     chawl = block_text(vec3(-20.0, 0.0, 0.0), vec3(20.0, 10.0, 12.0))
     tower = block_text(vec3(-10.0, 0.03, 0.0), vec3(10.0, 8.0, 40.0))
     pixels = marked_from_the_south(chawl, chawl + tower)
-    expect is_green(pixels[200 * 640 + 320]) and pixels[300 * 640 + 320] == [224, 217, 202]
+    expect name_of(pixels[200 * 640 + 320]) == :green and pixels[300 * 640 + 320] == [224, 217, 202]
   })
 }
 
@@ -811,13 +808,13 @@ fn Survey.changes(self, before: [Face], after: [Face], sun: Sun, options: Str = 
   )
 
   expect result.exit_code == 0
-  pixels = pixels_of("sun-{azimuth}-{sun.altitude}")
+  colors = colors_of("sun-{azimuth}-{sun.altitude}")
   rows = rows_of(result, "roof") + rows_of(result, "yard")
   counts = rows.map(row => row[2..7].map(word => word.to_int() else panic("it's a count")))
   Changes {
-    lost: pixels.count(is_red) + counts.sum(row => row[3]),
-    gained: pixels.count(is_gold) + counts.sum(row => row[4]),
-    green: pixels.count(is_green),
+    lost: colors.count(color => color.shows_less_sun()) + counts.sum(row => row[3]),
+    gained: colors.count(color => color.shows_more_sun()) + counts.sum(row => row[4]),
+    green: colors.count(color => color == :green),
   }
 }
 
@@ -878,8 +875,7 @@ const warped_roof = "v 0 0 5\n{warped_corners}f 1 2 3 4\n"
 fn behind_warped_roof(before: Str, after: Str) -> (Text, Bool) {
   options = "--eye 5,-10,15 --look-at 5,3,5 --ground 0 --sun 237,8 --mark-new"
   result = compare(before, after, "yard 22,13,3 23,13,3 23,14,3", options)
-  is_colored =
-    pixels_of("sun-237-8").any(color => is_red(color) or is_gold(color) or is_green(color))
+  is_colored = colors_of("sun-237-8").any(color => color.shows_change() or color == :green)
   (rows_of(result, "yard")[0][3..7].join(" "), is_colored)
 }
 
@@ -1044,8 +1040,10 @@ const cut_tower = Block { low: vec3(-8.0, 2.0, 0.0), high: vec3(8.0, 20.0, 50.0)
 
 fn expect_green_tower_on_shaded_street(before: Str, after: Str) {
   pixels = marked_from_the_south(before, after)
-  expect is_green(pixels[200 * 640 + 320])
-  expect is_red(pixels[310 * 640 + 230]) and is_cream(pixels[380 * 640 + 320])
+  expect name_of(pixels[200 * 640 + 320]) == :green
+  expect name_of(pixels[310 * 640 + 230]) == :red
+  street = pixels[380 * 640 + 320]
+  expect name_of(street) == :cream and street[2] > 190
 }
 
 test "a street that falls 1 in 200, and is cut around each building, isn't green" with scenarios {
@@ -1077,9 +1075,9 @@ fn expect_just_this_green(
   view = "--eye {point_text(eye)} --look-at {point_text(target)} --width 24 --height 16"
   expect compare(files[0], files[1], "", "{view} --sun 150,40 --mark-new").exit_code == 0
   camera = camera_at(eye, target, 75.0, 24, 16)
-  for i, color in pixels_of("sun-150-40") {
+  for i, color in colors_of("sun-150-40") {
     ray = camera.ray(i % 24, i / 24)
-    expect is_green(color)
+    expect (color == :green)
       == (first_hit(built, eye, ray, 0.01) is some(hit) and first_hit(scene, eye, ray, 0.01) == hit)
   }
 }
@@ -1139,8 +1137,10 @@ test "all of a tower is green when it's built on the line of a chawl that's pull
 
   with_tool(() => {
     pixels = marked_from_the_south(blocks_text(chawl), blocks_text(tower))
-    expect is_green(pixels[300 * 640 + 320])
-    for y in 100..330 { expect pixels[y * 640 + 270..y * 640 + 370].all(is_green) }
+    expect name_of(pixels[300 * 640 + 320]) == :green
+    for y in 100..330 {
+      expect pixels[y * 640 + 270..y * 640 + 370].all(color => name_of(color) == :green)
+    }
   })
 }
 

@@ -1,29 +1,16 @@
 import random
 import ./camera { camera_at }
+import ./colors { ColorName, name_of }
 import ./geometry { up }
 import ./view { pixels_showing }
 import ./tracer { jitter, mesh_of_panels, random_panels }
 
-// What someone would call a color, by its hue, since walls and outlines are darkened.
-fn name_of(color: Rgb) -> Str {
-  (red, green, blue) = (Int(color[0]), Int(color[1]), Int(color[2]))
-  if red > 2 * green and red > 2 * blue { return "red" }
-  if green > 2 * red and green > 2 * blue { return "green" }
-  if red > green > 2 * blue { return "gold" }
-  if red > green > blue and 5 * blue > 4 * red { return "cream" }
-  if red < green < blue {
-    return if blue > 200 { "sky blue" } else { "slate" }
-  }
-
-  "something else"
-}
-
 // This is the key that README.md gives.
-table name_for(exposure: Exposure) -> Str {
-  :always_lit    => "cream"
-  :always_shaded => "slate"
-  :newly_shaded  => "red"
-  :newly_lit     => "gold"
+table name_for(exposure: Exposure) -> ColorName {
+  :always_lit    => :cream
+  :always_shaded => :slate
+  :newly_shaded  => :red
+  :newly_lit     => :gold
 }
 
 test "each pixel has its own answer's color, whichever way its surface faces" (seed: u32) {
@@ -35,7 +22,7 @@ test "each pixel has its own answer's color, whichever way its surface faces" (s
   exposures = List.filled_by(view.pixel_count(), _ => Exposure.all[rng.below(4)])
   for i, color in paint(view, sun, exposures) {
     expect name_of(color)
-      == if view.surface(i) is none { "sky blue" } else { name_for(exposures[i]) }
+      == if view.surface(i) is none { :sky_blue } else { name_for(exposures[i]) }
   }
 }
 
@@ -59,7 +46,7 @@ fn distance(a: Rgb, b: Rgb) -> F64 {
 
 test "a day's colors are cream, slate, and reds and golds that go from pale to deep" {
   colors = one_of_each().map(minutes => swatch_for(minutes))
-  expect name_of(colors[0]) == "cream" and name_of(colors[1]) == "slate"
+  expect name_of(colors[0]) == :cream and name_of(colors[1]) == :slate
   for [red, green, blue] in colors[2..6] {
     expect Int(red) - green > 60 and (Int(green) - blue).abs() < 30
   }
@@ -83,7 +70,7 @@ test "a day's pixel has its own shade, whichever way its surface faces" (seed: u
   minutes = List.filled_by(view.pixel_count(), _ => kinds[rng.below(kinds.size)])
   for i, color in paint_day(view, minutes) {
     surface = view.surface(i) else {
-      expect name_of(color) == "sky blue"
+      expect name_of(color) == :sky_blue
       continue
     }
 
@@ -121,7 +108,7 @@ test "marking turns just the new pixels green, and keeps their outlines" (seed: 
   plain = paint_day(view, List.filled(view.pixel_count(), Minutes {}))
   for i, color in mark_new(view, is_new, plain) {
     if is_new[i] {
-      expect name_of(color) == "green"
+      expect name_of(color) == :green
       expect (color == building_green) == (plain[i] == swatch(:no_sun))
     } else {
       expect color == plain[i]

@@ -3,8 +3,10 @@ import vectors { vec3 }
 import ./balcony
 import ./blocks { Block, block, mesh_of, random_blocks }
 import ./camera { Camera, camera_at }
+import ./colors { name_of }
 import ./geometry { Vector, up }
 import ./picture
+import ./png { Rgb }
 import ./raster { grid_offset }
 import ./shadow { Surface }
 import ./tracer { Panel, Site, Tracer, first_hit, jitter, mesh_of_panels, random_panels }
@@ -33,12 +35,9 @@ fn redevelopment(target: Vector) -> Study {
 test "buildings outside the view shade it, and the change is colored" {
   study = redevelopment(vec3(0.0, 0.0, 0.0))
   colors = picture.paint(study.view, noon, study.under(noon).pixels)
-  names = colors.map(([red, green, blue]) => {
-    if red > 180 and green < 80 { "red" } else if red > 200 and blue < 80 { "gold" } else { "pale" }
-  })
-
-  expect names.chunks(4).map(row => row.join(" "))
-    == ["pale pale red red", "pale pale red red", "gold gold red red", "gold gold red red"]
+  expect colors.chunks(4).map(row => row.map(color => name_of(color).name).join(" "))
+    == ["cream cream red red", "cream cream red red", "gold gold red red", "gold gold red red"]
+  expect Set.of(colors) == Set.of<Rgb>([[240, 232, 216], [200, 50, 70], [249, 203, 29]])
 }
 
 test "a balcony's counts are the same wherever the viewer looks" {
