@@ -11,25 +11,69 @@ import ./geometry { up }
 import ./png_reader { read_pixels }
 import ./tracer { Panel, Site, first_hit, jitter }
 
-// A wall that runs east and west, 4 m high. The work moves it from y = -2 to y = -3, and from the
-// west of x = 1 to the east of x = -1.
-const old_wall = "v -9 -2 0\nv 1 -2 0\nv 1 -2 4\nv -9 -2 4\nf 1 2 3 4\n"
-const new_wall = "v -1 -3 0\nv 9 -3 0\nv 9 -3 4\nv -1 -3 4\nf 1 2 3 4\n"
-const marks = "front -2,0,0 4,0,0 4,3,0\nback 0,40,0 1,40,0 1,41,0\n"
+// Runs a test's steps on a machine that has the command, and an empty disk.
+fn with_tool(steps: fn()) { scenarios.run(main, autostart: false, steps) }
 
-fn with_tool(scene: fn()) {
-  files = [("old", old_wall), ("new", new_wall), ("marks", marks)]
-  scenarios.run(main, autostart: false, files: files.map(x => (x.0, x.1.bytes)), scene)
+// What the command is given: the text of its files, and the options that a test starts from.
+data Job {
+  before: Text,
+  after: Text,
+  floors: Text? = none,
+  options: Text = "--width 640 --height 400 --spacing 0.5",
 }
 
-fn shadow(arguments: Str) -> CommandResult {
-  run_command(
-    "--eye 0,5,1.5 --look-at 0,0,0 --width 8 --height 6 --map-size 256 -o out {arguments}"
-  )
+// An option in `arguments` overrides the job's own.
+fn Job.run(self, arguments: Str = "") -> CommandResult {
+  write_file("before", @before)
+  write_file("after", @after)
+  var command = "before after -o out"
+  if @floors is some(floors) {
+    write_file("floors", floors)
+    command.add(" --balconies floors")
+  }
+
+  run_command("{command} {@options} {arguments}")
 }
 
 fn refusal(message: Str) -> CommandResult {
   CommandResult { exit_code: 2, stderr: "shadow: {message}\n" }
+}
+
+fn warning(name: Str, z: Str) -> Text {
+  "shadow: {name}: the floor may be marked too low, since a face is just above it at z = {z}\n"
+}
+
+fn saved_pictures() -> List<Text> {
+  var names = List<Text>()
+  scenarios.main_host().edit_disk(disk => {
+    names = disk.files.keys().filter(name => name.ends_with(".png")).sorted()
+  })
+
+  names
+}
+
+fn pixels_of(name: Str) -> List<Rgb> {
+  read_pixels(read_file_bytes("out/{name}.png") else panic("expected a picture"))
+}
+
+fn colors_of(name: Str) -> List<ColorName> { pixels_of(name).map(name_of) }
+
+fn rows_of(result: CommandResult, balcony: Str) -> List<List<Text>> {
+  rows = result.stdout.lines().map(row => row.words().map(word => "{word}"))
+  rows.filter(row => row[0] == balcony)
+}
+
+// A wall that runs east and west, 4 m high. The work moves it from y = -2 to y = -3, and from the
+// west of x = 1 to the east of x = -1.
+const moved_wall = Job {
+  before: "v -9 -2 0\nv 1 -2 0\nv 1 -2 4\nv -9 -2 4\nf 1 2 3 4\n",
+  after: "v -1 -3 0\nv 9 -3 0\nv 9 -3 4\nv -1 -3 4\nf 1 2 3 4\n",
+  options: "--eye 0,5,1.5 --look-at 0,0,0 --width 8 --height 6 --map-size 256",
+}
+
+const wall_and_floors = Job {
+  ..moved_wall,
+  floors: "front -2,0,0 4,0,0 4,3,0\nback 0,40,0 1,40,0 1,41,0\n",
 }
 
 // With the sun due south at 45 degrees, the old wall shades 3 by 2 of the front balcony's samples,
@@ -46,7 +90,7 @@ test "counts each balcony's samples under each sun" with scenarios {
       back     all           2           2              0             0          0      50.0
 
       """
-    expect shadow("old new --balconies marks --spacing 1 --sun 180,45 --sun 0,90")
+    expect wall_and_floors.run("--spacing 1 --sun 180,45 --sun 0,90")
       == CommandResult { stdout: expected }
   })
 }
@@ -55,16 +99,17 @@ test "counts each balcony's samples under each sun" with scenarios {
 // maps. A sun in the south sees them foreshortened, and needs fewer.
 test "texel-cm is the coarsest, whichever sample or sun has it" with scenarios {
   with_tool(() => {
-    write_file("long", each("a 0,5,0 0,45,0 1,45,0", "a 0,45,0 0,5,0 1,5,0"))
+    job = Job { ..moved_wall, floors: each("a 0,5,0 0,45,0 1,45,0", "a 0,45,0 0,5,0 1,5,0") }
     suns = "--sun 180,45 --sun 0,90 --sun 180,5"
-    rows = shadow("old new --balconies long --spacing 1 {suns}").stdout.lines()
+    rows = job.run("--spacing 1 {suns}").stdout.lines()
     expect rows.map(row => row.words().list()[7]) == ["texel-cm", "25.0", "50.0", "6.3", "50.0"]
   })
 }
 
 test "identical scenes show no change" with scenarios {
   with_tool(() => {
-    rows = shadow("old old --balconies marks --spacing 1 --sun 180,45").stdout.lines()
+    job = Job { ..wall_and_floors, after: moved_wall.before }
+    rows = job.run("--spacing 1 --sun 180,45").stdout.lines()
     expect rows[1].words().list() == ["front", "180,45", "18", "12", "6", "0", "0", "6.3"]
   })
 }
@@ -73,11 +118,15 @@ test "identical scenes show no change" with scenarios {
 // 12.5 cm are 0.548 m along the floor. This case uses 1.4 of them.
 test "a low sun's shadow ends within the bound of where exact rays put it" with scenarios {
   with_tool(() => {
-    write_file("low", "v -9 0 0\nv 9 0 0\nv 9 0 1\nv -9 0 1\nf 1 2 3 4\n")
-    write_file("far", "v 0 90 0\nv 1 90 0\nv 0 90 1\nf 1 2 3\n")
-    write_file("strip", "a 0,0,0 0,4,0 0.001,4,0")
+    job = Job {
+      ..moved_wall,
+      before: "v 0 90 0\nv 1 90 0\nv 0 90 1\nf 1 2 3\n",
+      after: "v -9 0 0\nv 9 0 0\nv 9 0 1\nv -9 0 1\nf 1 2 3 4\n",
+      floors: "a 0,0,0 0,4,0 0.001,4,0",
+    }
+
     options = "--eye 300,0,2 --sun 180,20 --spacing 0.001 --map-size 8192"
-    row = shadow("far low --balconies strip {options}").stdout.lines()[1].words().list()
+    row = job.run(options).stdout.lines()[1].words().list()
     expect row[2] == "4000" and row[7] == "12.5"
     expect row[5].to_int() is some(shaded) and (shaded - 2720).abs() <= 548
   })
@@ -85,15 +134,14 @@ test "a low sun's shadow ends within the bound of where exact rays put it" with 
 
 test "a bad file is named, with its line" with scenarios {
   with_tool(() => {
-    expect shadow("old gone --sun 0,9") == refusal("gone: no such file or folder")
-    expect shadow("marks new --sun 0,9")
-      == refusal("marks:1: expected an OBJ file whose surfaces are all polygons")
-    write_file("flat", "\na 0,0,0 1,0,0 2,0,0")
-    expect shadow("old new --sun 0,9 --balconies flat")
-      == refusal("flat:2: the corners are in a line")
-    write_file("vast", "a 0,0,0 9000,0,0 9000,9000,0")
-    expect shadow("old new --sun 0,9 --balconies vast")
+    expect Job { ..moved_wall, before: "a 0,0,0 1,0,0 1,1,0" }.run("--sun 0,9")
+      == refusal("before:1: expected an OBJ file whose surfaces are all polygons")
+    expect Job { ..moved_wall, floors: "\na 0,0,0 1,0,0 2,0,0" }.run("--sun 0,9")
+      == refusal("floors:2: the corners are in a line")
+    expect Job { ..moved_wall, floors: "a 0,0,0 9000,0,0 9000,9000,0" }.run("--sun 0,9")
       == refusal("the balconies have over 50,000,000 samples, so raise --spacing")
+    expect run_command("before gone -o out {moved_wall.options} --sun 0,9")
+      == refusal("gone: no such file or folder")
   })
 }
 
@@ -117,7 +165,7 @@ test "a bad option is named" with scenarios {
   )
 
   with_tool(() => {
-    result = shadow("old new {arguments}")
+    result = moved_wall.run(arguments)
     expect result.exit_code == 2 and result.stdout == ""
     expect result.stderr.lines()[0].contains(name)
   })
@@ -125,7 +173,7 @@ test "a bad option is named" with scenarios {
 
 test "saves a picture for each sun" with scenarios {
   with_tool(() => {
-    expect shadow("old new --sun 180,45 --sun 0,22.5") == CommandResult {}
+    expect moved_wall.run("--sun 180,45 --sun 0,22.5") == CommandResult {}
     south = read_file_bytes("out/sun-180-45.png") else panic("expected a picture")
     north = read_file_bytes("out/sun-0-22.5.png") else panic("expected a picture")
     expect south.be32(16) == 8 and south.be32(20) == 6 and south != north
@@ -136,7 +184,7 @@ test "saves a picture for each sun" with scenarios {
 // things.
 test "a picture shows the scene after, under its own sun, as the options ask" with scenarios {
   camera = camera_at(vec3(0.0, 5.0, 1.5), vec3(0.0, 0.0, 0.0), 100.0, 24, 16)
-  (before, after) = (obj.parse(old_wall), obj.parse(new_wall))
+  (before, after) = (obj.parse(moved_wall.before), obj.parse(moved_wall.after))
   site = Study {
     before,
     after,
@@ -147,7 +195,7 @@ test "a picture shows the scene after, under its own sun, as the options ask" wi
 
   with_tool(() => {
     options = "--fov 100 --width 24 --height 16 --sun 180,45 --sun 140,20"
-    expect shadow("old new {options}") == CommandResult {}
+    expect moved_wall.run(options) == CommandResult {}
     for sun in [Sun { azimuth: 180.0, altitude: 45.0 }, Sun { azimuth: 140.0, altitude: 20.0 }] {
       expected = png.encode(24, 16, picture.paint(site.view, sun, site.under(sun).pixels))
       expect read_file_bytes("out/sun-{sun.azimuth}-{sun.altitude}.png") == expected
@@ -159,9 +207,9 @@ test "a picture shows the scene after, under its own sun, as the options ask" wi
 // be.
 test "there's a map for a balcony at the far corner of the world" with scenarios {
   with_tool(() => {
-    write_file("corner", "a 1e8,1e8,1e8 99999999,1e8,1e8 99999999,99999999,1e8")
+    job = Job { ..moved_wall, floors: "a 1e8,1e8,1e8 99999999,1e8,1e8 99999999,99999999,1e8" }
     options = "--eye=-1e8,-1e8,-1e8 --sun 225,54.7356 --spacing 1 --map-size {each(64, 16384)}"
-    result = shadow("old new --balconies corner {options}")
+    result = job.run(options)
     expect result.stdout.lines()[1].words().list()[2..7] == ["1", "1", "0", "0", "0"]
   })
 }
@@ -169,7 +217,7 @@ test "there's a map for a balcony at the far corner of the world" with scenarios
 test "a picture that can't be saved fails the run" with scenarios {
   with_tool(() => {
     write_file("out", "a file, and not a folder")
-    result = shadow("old new --balconies marks --sun 180,45")
+    result = wall_and_floors.run("--sun 180,45")
     expect result.exit_code == 3 and result.stdout == ""
   })
 }
@@ -178,9 +226,9 @@ test "a picture that can't be saved fails the run" with scenarios {
 test "no sun gets through a roof where a corner lies on another triangle's edge" with scenarios {
   with_tool(() => {
     corners = "v -6.2 -6.2 9\nv 17 -6.2 9\nv 17 17 9\nv -6.2 17 9\nv -0.2 -0.2 9\n"
-    write_file("roof", corners + "f 1 3 4\nf 1 5 2\nf 5 3 2\n")
-    write_file("under", "a -3,-3,0 3,-3,0 3,3,0")
-    result = shadow("roof roof --balconies under --sun 0,90 --eye 0,0,1.5 --map-size 8192")
+    roof = corners + "f 1 3 4\nf 1 5 2\nf 5 3 2\n"
+    job = Job { ..moved_wall, before: roof, after: roof, floors: "a -3,-3,0 3,-3,0 3,3,0" }
+    result = job.run("--sun 0,90 --eye 0,0,1.5 --map-size 8192")
     expect result.stdout.lines()[1].words().list()[2..5] == ["3600", "0", "3600"]
   })
 }
@@ -188,19 +236,23 @@ test "no sun gets through a roof where a corner lies on another triangle's edge"
 test "a warped roof that's listed from another corner shows no change" with scenarios {
   with_tool(() => {
     corners = "v 0 0 5\nv 6 0 6\nv 6 6 5\nv 0 6 6\n"
-    write_file("first", corners + "f 1 2 3 4\n")
-    write_file("second", corners + "f 2 3 4 1\n")
-    write_file("yard", "a -5,0,0 40,0,0 40,60,0")
-    result = shadow("first second --balconies yard --spacing 1 --sun 200,8")
+    job = Job {
+      ..moved_wall,
+      before: corners + "f 1 2 3 4\n",
+      after: corners + "f 2 3 4 1\n",
+      floors: "a -5,0,0 40,0,0 40,60,0",
+    }
+
+    result = job.run("--spacing 1 --sun 200,8")
     expect result.stdout.lines()[1].words().list()[5..7] == ["0", "0"]
   })
 }
 
 test "a tower or a balcony isn't lost when its lines end with CR alone" with scenarios {
   with_tool(() => {
-    write_file("both", old_wall + "o tower\rv -9 38 0\rv 9 38 0\rv 0 38 30\rf -1 -2 -3\r")
-    write_file("list", "# Wing A\rback 0,40,0 1,40,0 1,41,0\r")
-    result = shadow("old both --balconies {each("marks", "list")} --spacing 1 --sun 180,45")
+    after = moved_wall.before + "o tower\rv -9 38 0\rv 9 38 0\rv 0 38 30\rf -1 -2 -3\r"
+    floors = each<Text?>(wall_and_floors.floors, "# Wing A\rback 0,40,0 1,40,0 1,41,0\r")
+    result = Job { ..moved_wall, after, floors }.run("--spacing 1 --sun 180,45")
     expect result.stdout.words().list().last_items(8)[..7]
       == ["back", "180,45", "1", "0", "0", "1", "0"]
   })
@@ -208,24 +260,28 @@ test "a tower or a balcony isn't lost when its lines end with CR alone" with sce
 
 test "a vertex that's in no face doesn't move the street's shadows" with scenarios {
   with_tool(() => {
-    expect shadow("old new --sun 180,45") == CommandResult {}
+    expect moved_wall.run("--sun 180,45") == CommandResult {}
     plain = read_file_bytes("out/sun-180-45.png")
-    write_file("surveyed", new_wall + "v 0 0 -14\np -1\n")
-    expect shadow("old surveyed --sun 180,45") == CommandResult {}
+    surveyed = Job { ..moved_wall, after: moved_wall.after + "v 0 0 -14\np -1\n" }
+    expect surveyed.run("--sun 180,45") == CommandResult {}
     expect read_file_bytes("out/sun-180-45.png") == plain
   })
 }
 
+const shed = block_text(vec3(30.0, 0.0, 0.0), vec3(34.0, 4.0, 3.0))
+
 // The work adds a tower from z = -9 to z = 20. The picture is one pixel.
-fn build_tower(arguments: Str) -> CommandResult {
-  shed = block_text(vec3(30.0, 0.0, 0.0), vec3(34.0, 4.0, 3.0))
-  write_file("shed", shed)
-  write_file("tower", shed + block_text(vec3(-5.0, -5.0, -9.0), vec3(5.0, 5.0, 20.0)))
-  write_file("floors", "flat -1,21,3 1,21,3 1,23,3\nyard -1,27,-3 1,27,-3 1,29,-3\n")
-  run_command("shed tower --out out --width 1 --height 1 {arguments}")
+const basement = Job {
+  before: shed,
+  after: shed + block_text(vec3(-5.0, -5.0, -9.0), vec3(5.0, 5.0, 20.0)),
+  options: "--width 1 --height 1",
 }
 
-const north_of_tower = "--eye 0,30,10 --look-at 0,28,0 --sun 180,45 --balconies floors"
+const north_of_basement = Job {
+  ..basement,
+  floors: "flat -1,21,3 1,21,3 1,23,3\nyard -1,27,-3 1,27,-3 1,29,-3\n",
+  options: "{basement.options} --eye 0,30,10 --look-at 0,28,0 --sun 180,45",
+}
 
 // Level ground, under a sun that's 45 degrees up.
 const cream: png.Rgb = [240, 232, 216]
@@ -242,7 +298,7 @@ test "--ground keeps the street above a basement, and a sunken yard keeps its su
       yard     180,45      400         200              0           200          0       0.4
 
       """
-    expect build_tower("{north_of_tower} {option}") == CommandResult { stdout: expected }
+    expect north_of_basement.run(option) == CommandResult { stdout: expected }
     expect read_file_bytes("out/sun-180-45.png") == png.encode(1, 1, [color])
   })
 }
@@ -250,14 +306,15 @@ test "--ground keeps the street above a basement, and a sunken yard keeps its su
 // The basement's wall faces away from the sun, so it would be slate.
 test "the street hides the basement behind it" with scenarios {
   with_tool(() => {
-    expect build_tower("--eye 0,-20,10 --look-at 0,-5,-5 --sun 0,45 --ground 0") == CommandResult {}
+    expect basement.run("--eye 0,-20,10 --look-at 0,-5,-5 --sun 0,45 --ground 0")
+      == CommandResult {}
     expect read_file_bytes("out/sun-0-45.png") == png.encode(1, 1, [red])
   })
 }
 
 test "an eye that's at or below the ground is refused, with no picture" with scenarios {
   with_tool(() => {
-    expect build_tower("{north_of_tower} --ground {each("10", "10.001", "1e8")}")
+    expect north_of_basement.run("--ground {each("10", "10.001", "1e8")}")
       == refusal("--eye has to be above --ground")
     expect read_file_bytes("out/sun-180-45.png") is none
   })
@@ -265,7 +322,7 @@ test "an eye that's at or below the ground is refused, with no picture" with sce
 
 test "the ground may be anywhere below the eye" with scenarios {
   with_tool(() => {
-    expect build_tower("{north_of_tower} --ground {each("9.999999", "-1e8")}").exit_code == 0
+    expect north_of_basement.run("--ground {each("9.999999", "-1e8")}").exit_code == 0
     expect read_file_bytes("out/sun-180-45.png") is not none
   })
 }
@@ -274,34 +331,33 @@ test "the ground may be anywhere below the eye" with scenarios {
 test "--ground doesn't change the row of a balcony that a slab all but touches" with scenarios {
   with_tool(() => {
     corners = "v -9 -9 0.0023\nv 9 -9 0.0203\nv 9 9 0.0203\nv -9 9 0.0023\n"
-    write_file("slab", corners + "f 1 2 3 4\n")
-    write_file("under", "a 0,0,0 2,0,0 2,2,0")
-    options = "slab slab --balconies under --spacing 0.01 --eye 0,-4,3 --look-at 0,1,0 --sun 150,60"
-    plain = shadow("{options} --map-size 8192")
+    slab = corners + "f 1 2 3 4\n"
+    job = Job { ..moved_wall, before: slab, after: slab, floors: "a 0,0,0 2,0,0 2,2,0" }
+    options = "--spacing 0.01 --eye 0,-4,3 --look-at 0,1,0 --sun 150,60 --map-size 8192"
+    plain = job.run(options)
     expect plain.exit_code == 0
-    expect shadow("{options} --map-size 8192 --ground {each("0.5", "2", "-1")}") == plain
+    expect job.run("{options} --ground {each("0.5", "2", "-1")}") == plain
   })
 }
 
 test "a steep cell of a hillside is refused with advice, and following it works" with scenarios {
   with_tool(() => {
     corners = "v 0 0 0\nv 5 0 7\nv 5 5 1\nv 0 5 7\n"
-    write_file("hill", corners + "f 1 2 3 4\n")
-    expect shadow("hill new --sun 180,45") == refusal(
-      "hill:5: the face crosses itself or is too twisted, so export the mesh as triangles"
+    expect Job { ..moved_wall, before: corners + "f 1 2 3 4\n" }.run("--sun 180,45") == refusal(
+      "before:5: the face crosses itself or is too twisted, so export the mesh as triangles"
     )
-    write_file("hill", corners + "f 1 2 3\nf 1 3 4\n")
-    expect shadow("hill new --sun 180,45") == CommandResult {}
+    expect Job { ..moved_wall, before: corners + "f 1 2 3\nf 1 3 4\n" }.run("--sun 180,45")
+      == CommandResult {}
   })
 }
 
 // The work replaces a long block with two towers, to the south of five balconies.
-fn redevelop(arguments: Str) -> CommandResult {
-  write_file("chawl", block_text(vec3(-40.0, -5.0, 0.0), vec3(40.0, 5.0, 17.0)))
-  west = block_text(vec3(-20.0, -5.0, 0.0), vec3(-10.0, 5.0, 60.0))
-  write_file("towers", west + block_text(vec3(8.0, -5.0, 0.0), vec3(18.0, 5.0, 60.0)))
-  write_file("five", five_floors)
-  run_command("chawl towers {from_the_north} --balconies five {arguments}")
+const two_towers = Job {
+  before: block_text(vec3(-40.0, -5.0, 0.0), vec3(40.0, 5.0, 17.0)),
+  after: block_text(vec3(-20.0, -5.0, 0.0), vec3(-10.0, 5.0, 60.0))
+    + block_text(vec3(8.0, -5.0, 0.0), vec3(18.0, 5.0, 60.0)),
+  floors: five_floors,
+  options: "--eye 0,22,6 --look-at 0,0,6 --width 8 --height 5 --spacing 1",
 }
 
 const five_floors = """
@@ -312,17 +368,7 @@ const five_floors = """
   high -1,20,18 1,20,18 1,22,18
   """
 
-const from_the_north = "--eye 0,22,6 --look-at 0,0,6 --out out --width 8 --height 5 --spacing 1"
 const mumbai = "--site 19.08,72.88 --utc-offset +05:30"
-
-fn saved_pictures() -> List<Text> {
-  var names = List<Text>()
-  scenarios.main_host().edit_disk(disk => {
-    names = disk.files.keys().filter(name => name.ends_with(".png")).sorted()
-  })
-
-  names
-}
 
 test "--at counts the samples at each moment, in the order given" with scenarios {
   with_tool(() => {
@@ -345,7 +391,7 @@ test "--at counts the samples at each moment, in the order given" with scenarios
       high     all                     8           4              0             4          0       0.4
 
       """
-    expect redevelop("{mumbai} --date 2027-12-21 --at 15:00 --at 12:30")
+    expect two_towers.run("{mumbai} --date 2027-12-21 --at 15:00 --at 12:30")
       == CommandResult { stdout: expected }
     expect saved_pictures() == ["out/sun-2027-12-21-1230.png", "out/sun-2027-12-21-1500.png"]
   })
@@ -353,7 +399,7 @@ test "--at counts the samples at each moment, in the order given" with scenarios
 
 test "moments go date by date, from the first year allowed to the last" with scenarios {
   with_tool(() => {
-    result = redevelop("{mumbai} --at 15:00 --date 2100-12-31 --date 1950-01-01 --at 09:05")
+    result = two_towers.run("{mumbai} --at 15:00 --date 2100-12-31 --date 1950-01-01 --at 09:05")
     expect result.stdout.lines()[1..6].map(row => row.words().list()[1])
       == ["2100-12-31T15:00", "2100-12-31T09:05", "1950-01-01T15:00", "1950-01-01T09:05", "all"]
     expect saved_pictures()[0] == "out/sun-1950-01-01-0905.png"
@@ -370,8 +416,8 @@ const midwinter: Date = time.Date { year: 2027, month: 12, day: 21 }
 test "a moment's picture is the one that --sun gives for its sun" with scenarios {
   sun = mumbai_almanac.sun_at(midwinter, 15 * 3600) else panic("it's afternoon")
   with_tool(() => {
-    expect redevelop("{mumbai} --date 2027-12-21 --at 15:00 --width 640").exit_code == 0
-    expect redevelop("--sun {sun} --width 640").exit_code == 0
+    expect two_towers.run("{mumbai} --date 2027-12-21 --at 15:00 --width 640").exit_code == 0
+    expect two_towers.run("--sun {sun} --width 640").exit_code == 0
     expect read_file_bytes("out/sun-2027-12-21-1500.png") is some(file)
       and read_file_bytes("out/sun-{sun.azimuth}-{sun.altitude}.png") == file
   })
@@ -384,7 +430,7 @@ test "a moment after sunset is refused, and no other moment's picture is saved" 
   )
 
   with_tool(() => {
-    expect redevelop("{mumbai} {moments}")
+    expect two_towers.run("{mumbai} {moments}")
       == refusal("--at: the sun isn't above the horizon at {at} on 2027-12-21")
     expect saved_pictures() == []
   })
@@ -428,7 +474,7 @@ test "a bad option for a date is named, and no picture is saved" with scenarios 
   )
 
   with_tool(() => {
-    result = redevelop(arguments)
+    result = two_towers.run(arguments)
     expect result.exit_code == 2 and result.stdout == ""
     expect result.stderr.lines()[0].contains(name)
     expect saved_pictures() == []
@@ -446,7 +492,7 @@ test "a date gives each balcony's minutes, with the largest net loss first" with
       low      2027-12-21           0        280         0         280       0.2  -
 
       """
-    expect redevelop("{mumbai} --date 2027-12-21") == CommandResult { stdout: expected }
+    expect two_towers.run("{mumbai} --date 2027-12-21") == CommandResult { stdout: expected }
     expect saved_pictures() == ["out/day-2027-12-21.png"]
   })
 }
@@ -467,7 +513,7 @@ test "dates come in the order given, with their own step and share" with scenari
       high     2027-05-21         780        780         0           0       0.4  -
 
       """
-    expect redevelop("{mumbai} --date 2028-02-29 --date 2027-05-21 --step 30 --lit-share 100")
+    expect two_towers.run("{mumbai} --date 2028-02-29 --date 2027-05-21 --step 30 --lit-share 100")
       == CommandResult { stdout: expected }
     expect saved_pictures() == ["out/day-2027-05-21.png", "out/day-2028-02-29.png"]
   })
@@ -484,7 +530,7 @@ test "a site may be south and west, with a clock that's behind UTC" with scenari
       low      2027-12-21         555        675        90         210       0.2  10:45-11:30,13:00-13:45
 
       """
-    expect redevelop("--site -12.05,-77.04 --utc-offset -05:00 --date 2027-12-21 --step 15")
+    expect two_towers.run("--site -12.05,-77.04 --utc-offset -05:00 --date 2027-12-21 --step 15")
       == CommandResult { stdout: expected }
   })
 }
@@ -492,11 +538,14 @@ test "a site may be south and west, with a clock that's behind UTC" with scenari
 // The work buries all of one balcony's samples in a slab, and just three quarters of the other's.
 test "a polar day can be lost whole, and a polar night has no sun to lose" with scenarios {
   with_tool(() => {
-    shed = block_text(vec3(30.0, 0.0, 0.0), vec3(34.0, 4.0, 3.0))
     lid = block_text(vec3(-1.0, 20.0, 3.9), vec3(1.0, 22.0, 4.1))
-    write_file("shed", shed)
-    write_file("slabs", shed + lid + block_text(vec3(-1.6, 20.4, 4.99), vec3(0.6, 20.6, 5.03)))
-    write_file("two", "quarter -2,20,5 2,20,5 2,21,5\nlid -1,20,4 1,20,4 1,22,4\n")
+    job = Job {
+      ..two_towers,
+      before: shed,
+      after: shed + lid + block_text(vec3(-1.6, 20.4, 4.99), vec3(0.6, 20.6, 5.03)),
+      floors: "quarter -2,20,5 2,20,5 2,21,5\nlid -1,20,4 1,20,4 1,22,4\n",
+    }
+
     expected = """
       balcony  date        min-before  min-after  min-lost  min-gained  texel-cm  lost-at
       lid      2027-06-21        1440          0      1440           0       0.2  00:00-24:00
@@ -506,16 +555,11 @@ test "a polar day can be lost whole, and a polar night has no sun to lose" with 
 
       """
     days = "--site 78.22,15.63 --utc-offset +01:00 --date 2027-06-21 --date 2027-12-21 --step 60"
-    expect run_command("shed slabs {from_the_north} --balconies two {days}") == CommandResult {
+    expect job.run(days) == CommandResult {
       stdout: expected,
       stderr: warning("quarter", "5.030") + warning("lid", "4.100"),
     }
   })
-}
-
-fn rows_of(result: CommandResult, balcony: Str) -> List<List<Text>> {
-  rows = result.stdout.lines().map(row => row.words().map(word => "{word}"))
-  rows.filter(row => row[0] == balcony)
 }
 
 // The sun is up from 07:10 to 18:02.
@@ -523,14 +567,14 @@ test "a day's row agrees with --at, whatever other dates and balconies are asked
     with scenarios {
   with_tool(() => {
     times = List.filled_by(11, i => "--at {(7 + i).zero_pad(2)}:30").join(" ")
-    moments = rows_of(redevelop("{mumbai} --date 2027-12-21 {times}"), "mid")[..11]
+    moments = rows_of(two_towers.run("{mumbai} --date 2027-12-21 {times}"), "mid")[..11]
     had_sun = moments.map(row => row[3] != "0" or row[5] != "0")
     has_sun = moments.map(row => row[3] != "0" or row[6] != "0")
 
-    write_file("one", five_floors.lines()[2])
-    alone = rows_of(redevelop("{mumbai} --date 2027-12-21 --step 60 --balconies one"), "mid")[0]
+    just_mid = Job { ..two_towers, floors: five_floors.lines()[2] }
+    alone = rows_of(just_mid.run("{mumbai} --date 2027-12-21 --step 60"), "mid")[0]
     expect alone[2..4] == [had_sun, has_sun].map(hours => "{60 * hours.count(lit => lit)}")[..]
-    together = redevelop("{mumbai} --date 2027-06-21 --date 2027-12-21 --step 60")
+    together = two_towers.run("{mumbai} --date 2027-06-21 --date 2027-12-21 --step 60")
     expect rows_of(together, "mid")[1] == alone
   })
 }
@@ -547,7 +591,7 @@ test "a day's pixel shows what its own point loses or gains" with scenarios {
 
   with_tool(() => {
     view = "--eye {x},{y},{z + 1} --look-at {x},{y},{z} --ground {z} --width 1 --height 1"
-    expect redevelop("{mumbai} --date 2027-12-21 {view}").exit_code == 0
+    expect two_towers.run("{mumbai} --date 2027-12-21 {view}").exit_code == 0
     expect read_file_bytes("out/day-2027-12-21.png")
       == png.encode(1, 1, [[u8(color[0]), u8(color[1]), u8(color[2])]])
   })
@@ -555,9 +599,9 @@ test "a day's pixel shows what its own point loses or gains" with scenarios {
 
 test "a day prints nothing without balconies, or if its picture can't be saved" with scenarios {
   with_tool(() => {
-    expect shadow("old new {mumbai} --date 2027-12-21 --step 60") == CommandResult {}
+    expect moved_wall.run("{mumbai} --date 2027-12-21 --step 60") == CommandResult {}
     expect saved_pictures() == ["out/day-2027-12-21.png"]
-    result = shadow("old new {mumbai} --date 2027-12-21 --step 60 --balconies marks --out marks")
+    result = wall_and_floors.run("{mumbai} --date 2027-12-21 --step 60 --out floors")
     expect result.exit_code == 3 and result.stdout == ""
   })
 }
@@ -569,23 +613,26 @@ test "a day's picture has its own date's key below the view, if it's wide enough
   sky = picture.paint_day(View(camera, Mesh {}), List.filled(width * 3, day.Minutes {}))
   with_tool(() => {
     view = "--eye 0,0,99 --look-at 0,1,100 --width {width} --height 3"
-    expect redevelop("{mumbai} --date 2027-06-21 --date 2027-12-21 --step 60 {view}").exit_code == 0
+    expect two_towers.run("{mumbai} --date 2027-06-21 --date 2027-12-21 --step 60 {view}").exit_code
+      == 0
     expect read_file_bytes("out/day-2027-12-21.png")
       == png.encode(width, height, sky + key.paint(midwinter, width))
   })
 }
 
+const neighbor = block_text(vec3(-9.0, -30.0, 0.0), vec3(7.0, -20.0, 14.0))
+
+const towers = [
+  Block { low: vec3(-20.0, -6.0, 0.0), high: vec3(-10.0, 6.0, 60.0) },
+  Block { low: vec3(8.0, -6.0, 0.0), high: vec3(18.0, 6.0, 60.0) },
+]
+
 // A long block hides a neighbor to its south, until two towers take its place.
-fn uncover_neighbor(arguments: Str) -> CommandResult {
-  neighbor = block_text(vec3(-9.0, -30.0, 0.0), vec3(7.0, -20.0, 14.0))
-  towers = block_text(vec3(-20.0, -6.0, 0.0), vec3(-10.0, 6.0, 60.0))
-    + block_text(vec3(8.0, -6.0, 0.0), vec3(18.0, 6.0, 60.0))
-  write_file("hidden", neighbor + block_text(vec3(-40.0, -5.0, 0.0), vec3(40.0, 5.0, 17.0)))
-  write_file("cleared", neighbor)
-  write_file("built", neighbor + towers)
-  write_file("reordered", towers + neighbor)
-  write_file("three", three_floors)
-  run_command("{from_the_north} --width 640 --height 400 --balconies three {arguments}")
+const hidden_neighbor = Job {
+  before: neighbor + two_towers.before,
+  after: neighbor + blocks_text(towers),
+  floors: three_floors,
+  options: "{two_towers.options} --width 640 --height 400",
 }
 
 const three_floors = """
@@ -593,12 +640,6 @@ const three_floors = """
   behind -2,-19.5,9 0,-19.5,9 0,-17.5,9
   roof 10,0,60 12,0,60 12,2,60
   """
-
-fn pixels_of(name: Str) -> List<Rgb> {
-  read_pixels(read_file_bytes("out/{name}.png") else panic("expected a picture"))
-}
-
-fn colors_of(name: Str) -> List<ColorName> { pixels_of(name).map(name_of) }
 
 fn expect_green_towers_beside_neighbor(pixels: [Rgb]) {
   expect name_of(pixels[100 * 640 + 30]) == :green and name_of(pixels[100 * 640 + 610]) == :green
@@ -615,8 +656,7 @@ test "--mark-new makes the towers green, and not the neighbor that the old block
       roof     25,35        4           4              0             0          0       1.6
 
       """
-    expect uncover_neighbor("hidden built --mark-new --sun 25,35")
-      == CommandResult { stdout: expected }
+    expect hidden_neighbor.run("--mark-new --sun 25,35") == CommandResult { stdout: expected }
     expect_green_towers_beside_neighbor(pixels_of("sun-25-35"))
   })
 }
@@ -630,7 +670,7 @@ test "nothing is green if the work only pulls a building down" with scenarios {
       roof     20,15        4           4              0             0          0       1.6
 
       """
-    expect uncover_neighbor("hidden cleared --mark-new --sun 20,15")
+    expect Job { ..hidden_neighbor, after: neighbor }.run("--mark-new --sun 20,15")
       == CommandResult { stdout: expected }
     expect not colors_of("sun-20-15").has(:green)
   })
@@ -651,8 +691,8 @@ test "the towers are green under every sun, even if they come first in their fil
       roof     all           8           8              0             0          0       1.6
 
       """
-    expect uncover_neighbor("cleared reordered --mark-new --sun 25,35 --sun 150,42")
-      == CommandResult { stdout: expected }
+    job = Job { ..hidden_neighbor, before: neighbor, after: blocks_text(towers) + neighbor }
+    expect job.run("--mark-new --sun 25,35 --sun 150,42") == CommandResult { stdout: expected }
     expect_green_towers_beside_neighbor(pixels_of("sun-25-35"))
     (in_sun, in_shade) = (colors_of("sun-25-35"), colors_of("sun-150-42"))
     expect in_shade.map(color => color == :green) == in_sun.map(color => color == :green)
@@ -661,16 +701,14 @@ test "the towers are green under every sun, even if they come first in their fil
 
 // Runs with the option and without it, and judges each pixel of the view by a ray.
 fn expect_just_towers_to_be_marked(arguments: Str, name: Str, table_text: Str) {
-  expect uncover_neighbor("hidden built {arguments}") == CommandResult { stdout: table_text }
+  expect hidden_neighbor.run(arguments) == CommandResult { stdout: table_text }
   plain = pixels_of(name)
   expect not plain.map(name_of).has(:green)
-  expect uncover_neighbor("hidden built {arguments} --mark-new")
-    == CommandResult { stdout: table_text }
+  expect hidden_neighbor.run("{arguments} --mark-new") == CommandResult { stdout: table_text }
   expect saved_pictures() == ["out/{name}.png"]
 
   eye = vec3(0.0, 22.0, 6.0)
   camera = camera_at(eye, vec3(0.0, 0.0, 6.0), 75.0, 640, 400)
-  towers = [-20.0, 8.0].map(x => Block { low: vec3(x, -6.0, 0.0), high: vec3(x + 10.0, 6.0, 60.0) })
   for i, color in pixels_of(name)[..640 * 400] {
     is_tower = trace_ray(towers, eye, camera.ray(i % 640, i / 640)) is not none
     expect if is_tower { name_of(color) == :green } else { color == plain[i] }
@@ -714,17 +752,10 @@ test "marking a moment changes the towers' pixels, and no other pixel or count" 
   })
 }
 
-fn compare(before: Str, after: Str, floors: Str, arguments: Str) -> CommandResult {
-  write_file("before", before)
-  write_file("after", after)
-  write_file("floors", floors)
-  options = "--out out --width 640 --height 400 --balconies floors --spacing 0.5"
-  run_command("before after {options} {arguments}")
-}
-
 fn house_from(y: F64) -> Text { block_text(vec3(-10.0, y, 0.0), vec3(10.0, 20.0, 15.0)) }
 
 const facing_house = "--eye 0,0,1.6 --look-at 0,10,6"
+const rounded_house = Job { before: house_from(9.996), after: house_from(10.0) }
 
 test "a wall that's rounded by 4 mm has the sun that it had" with scenarios {
   with_tool(() => {
@@ -735,7 +766,7 @@ test "a wall that's rounded by 4 mm has the sun that it had" with scenarios {
       back     180,40       16           0             16             0          0       0.8
 
       """
-    expect compare(house_from(9.996), house_from(10.0), floors, "{facing_house} --sun 180,40")
+    expect Job { ..rounded_house, floors }.run("{facing_house} --sun 180,40")
       == CommandResult { stdout: expected }
     pixels = pixels_of("sun-180-40")
     expect pixels[200 * 640 + 320] == [226, 219, 204]
@@ -746,7 +777,7 @@ test "a wall that's rounded by 4 mm has the sun that it had" with scenarios {
 test "a wall that's rounded by 4 mm gains no minutes in a day" with scenarios {
   with_tool(() => {
     whole_day = "{facing_house} {mumbai} --date 2027-12-21 --step 30"
-    expect compare(house_from(9.996), house_from(10.0), "", whole_day).exit_code == 0
+    expect rounded_house.run(whole_day).exit_code == 0
     pixels = pixels_of("day-2027-12-21")[..640 * 400]
     expect pixels[200 * 640 + 320] == [246, 238, 222]
     expect not pixels.any(color => name_of(color).shows_change())
@@ -761,7 +792,7 @@ fn marked_from_the_south(before: Str, after: Str) -> List<Rgb> {
 
     """
   options = "--eye 0,-60,10 --look-at 0,0,20 --sun 150,40 --mark-new"
-  expect compare(before, after, "north -30,40,3 -28,40,3 -28,42,3", options)
+  expect Job { before, after, floors: "north -30,40,3 -28,40,3 -28,42,3" }.run(options)
     == CommandResult { stdout: expected }
   pixels_of("sun-150-40")
 }
@@ -799,12 +830,15 @@ fn Survey.changes(self, before: [Face], after: [Face], sun: Sun, options: Str = 
 
   (eye, target) = (@place(vec3(1.0, -1.0, 6.0)), @place(vec3(0.0, 4.0, 2.0)))
   azimuth = (sun.azimuth - @angle.to_degrees() + 720.0) % 360.0
-  result = compare(
-    obj_text(before, point => @place(point) + @error),
-    obj_text(after, point => to_centimeters(@place(point))),
-    floors.join("\n"),
+  job = Job {
+    before: obj_text(before, point => @place(point) + @error),
+    after: obj_text(after, point => to_centimeters(@place(point))),
+    floors: floors.join("\n"),
+  }
+
+  result = job.run(
     "--eye {point_text(eye)} --look-at {point_text(target)} --width 24 --height 16 "
-      + "--sun {azimuth},{sun.altitude} {options}",
+      + "--sun {azimuth},{sun.altitude} {options}"
   )
 
   expect result.exit_code == 0
@@ -874,7 +908,7 @@ const warped_roof = "v 0 0 5\n{warped_corners}f 1 2 3 4\n"
 // Returns the yard's four counts, and whether any pixel is red, gold or green.
 fn behind_warped_roof(before: Str, after: Str) -> (Text, Bool) {
   options = "--eye 5,-10,15 --look-at 5,3,5 --ground 0 --sun 237,8 --mark-new"
-  result = compare(before, after, "yard 22,13,3 23,13,3 23,14,3", options)
+  result = Job { before, after, floors: "yard 22,13,3 23,13,3 23,14,3" }.run(options)
   is_colored = colors_of("sun-237-8").any(color => color.shows_change() or color == :green)
   (rows_of(result, "yard")[0][3..7].join(" "), is_colored)
 }
@@ -953,17 +987,13 @@ test "faces that aren't flat show no change, however they're rounded, listed or 
 }
 
 // A house has a slab whose top is at z = 3, and the work puts a tower in front of it.
-fn under_slab(floors: Str, arguments: Str) -> CommandResult {
-  home = house_from(10.0) + block_text(vec3(-4.0, 7.0, 2.85), vec3(4.0, 10.0, 3.0))
-  tower = block_text(vec3(0.0, -30.0, 0.0), vec3(20.0, -20.0, 60.0))
-  compare(home, home + tower, floors, "--eye 0,0,6 --look-at 0,10,3 {arguments}")
-}
+const home = house_from(10.0) + block_text(vec3(-4.0, 7.0, 2.85), vec3(4.0, 10.0, 3.0))
 
-const true_floor = "true -1,7.5,3 1,7.5,3 1,9.5,3\n"
-const low_floor = "A-102 -1,7.5,2.9 1,7.5,2.9 1,9.5,2.9\n"
-
-fn warning(name: Str, z: Str) -> Text {
-  "shadow: {name}: the floor may be marked too low, since a face is just above it at z = {z}\n"
+const low_floor = Job {
+  before: home,
+  after: home + block_text(vec3(0.0, -30.0, 0.0), vec3(20.0, -20.0, 60.0)),
+  floors: "true -1,7.5,3 1,7.5,3 1,9.5,3\nA-102 -1,7.5,2.9 1,7.5,2.9 1,9.5,2.9\n",
+  options: "--eye 0,0,6 --look-at 0,10,3 --width 640 --height 400 --spacing 0.5",
 }
 
 test "a balcony that's marked 10 cm too low is warned of, and keeps its row" with scenarios {
@@ -974,7 +1004,7 @@ test "a balcony that's marked 10 cm too low is warned of, and keeps its row" wit
       A-102    180,40       16           0             16             0          0       0.2
 
       """
-    expect under_slab(true_floor + low_floor, "--sun 180,40")
+    expect low_floor.run("--sun 180,40")
       == CommandResult { stdout: expected, stderr: warning("A-102", "3.000") }
   })
 }
@@ -984,7 +1014,7 @@ test "a low balcony is warned of once, however many suns, moments or days there 
   days = "{mumbai} --date 2027-12-21 --date 2027-06-21"
   request = each("--sun 180,40 --sun 0,90", "{days} --at 12:00 --at 15:00", "{days} --step 60")
   with_tool(() => {
-    result = under_slab(true_floor + low_floor, "{request} --width 8 --height 5")
+    result = low_floor.run("{request} --width 8 --height 5")
     expect result.exit_code == 0 and result.stderr == warning("A-102", "3.000")
   })
 }
@@ -1021,7 +1051,8 @@ test "just the floors with a face from 1 to 30 cm over their middle are warned o
 
   files = scenes.map(scene => obj_text(scene, point => site.center + point))
   with_tool(() => {
-    result = compare(files[0], files[1], floors, "{facing_house} --sun 0,90 --width 1 --height 1")
+    job = Job { before: files[0], after: files[1], floors }
+    result = job.run("{facing_house} --sun 0,90 --width 1 --height 1")
     expect result.exit_code == 0 and result.stderr == expected
   })
 }
@@ -1055,10 +1086,10 @@ test "a street that falls 1 in 200, and is cut around each building, isn't green
 }
 
 test "a level street isn't green when a neighbor reaches 1 mm below it" with scenarios {
-  neighbor = block_text(vec3(50.0, 30.0, -0.001), vec3(60.0, 40.0, 9.0))
+  sunken = block_text(vec3(50.0, 30.0, -0.001), vec3(60.0, 40.0, 9.0))
   files = [cut_chawl, cut_tower].map(building => {
     bottomless = obj_text(faces_of([building])[1..], point => point)
-    street_around(building, _ => 0.0) + bottomless + neighbor
+    street_around(building, _ => 0.0) + bottomless + sunken
   })
 
   with_tool(() => expect_green_tower_on_shaded_street(files[0], files[1]))
@@ -1073,7 +1104,8 @@ fn expect_just_this_green(
   target: Vector,
 ) {
   view = "--eye {point_text(eye)} --look-at {point_text(target)} --width 24 --height 16"
-  expect compare(files[0], files[1], "", "{view} --sun 150,40 --mark-new").exit_code == 0
+  job = Job { before: files[0], after: files[1], floors: "" }
+  expect job.run("{view} --sun 150,40 --mark-new").exit_code == 0
   camera = camera_at(eye, target, 75.0, 24, 16)
   for i, color in colors_of("sun-150-40") {
     ray = camera.ray(i % 24, i / 24)
@@ -1157,14 +1189,14 @@ test "a tower on the old line is all green whatever its rooms, and its neighbor 
   old_start = site.center + vec3(F64(rng.below(3)) * old_room.x, 0.0, 0.0)
   chawl = rooms_of(old_start, old_room, 1 + rng.below(4), 1 + rng.below(2))
   tower = sides_of(rooms_of(site.center, new_room, 2 + rng.below(2), 5))
-  neighbor = sides_of(rooms_of(site.center - vec3(8.0, 0.0, 0.0), vec3(8.0, 9.0, 6.0), 1, 2))
+  kept = sides_of(rooms_of(site.center - vec3(8.0, 0.0, 0.0), vec3(8.0, 9.0, 6.0), 1, 2))
   error = jitter(edit rng) * (0.01 * F64(rng.below(2)))
   files = [
-    obj_text(cut_up(edit rng, sides_of(chawl) + neighbor, 1), point => point + error),
-    obj_text(cut_up(edit rng, tower + neighbor, 1), point => point),
+    obj_text(cut_up(edit rng, sides_of(chawl) + kept, 1), point => point + error),
+    obj_text(cut_up(edit rng, tower + kept, 1), point => point),
   ]
 
   target = site.center + vec3(6.0, 0.0, 6.0)
   eye = target + vec3(0.0, -20.0, 0.0) + jitter(edit rng)
-  with_tool(() => expect_just_this_green(tower, tower + neighbor, files, eye, target))
+  with_tool(() => expect_just_this_green(tower, tower + kept, files, eye, target))
 }
