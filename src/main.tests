@@ -1,6 +1,9 @@
-// These tests run the real main on a simulated machine.
+// Runs the real main on a simulated machine. The tests in command/ use this, with a file for each
+// subject:
+// - suns: the counts and the pictures under --sun
+// - inputs: how the files and the options are read, and which are refused
+// - ground: the street's height, with --ground and without it
 import random { Rng }
-import time
 import vectors { vec3 }
 import server/scenarios { CommandResult, read_file_bytes, run_command, write_file }
 import ./blocks { Block, Face, block, faces_of, random_blocks, sides_of, trace_ray }
@@ -10,12 +13,16 @@ import ./exports { block_text, blocks_text, cut_up, obj_text, point_text, to_cen
 import ./geometry { up }
 import ./png_reader { read_pixels }
 import ./tracer { Panel, Site, first_hit, jitter }
+import ./command/jobs {
+  facing_house, five_floors, house, house_from, midwinter, moved_wall, mumbai, shed, two_towers,
+  wall_and_floors,
+}
 
 // Runs a test's steps on a machine that has the command, and an empty disk.
-fn with_tool(steps: fn()) { scenarios.run(main, autostart: false, steps) }
+pub fn with_tool(steps: fn()) { scenarios.run(main, autostart: false, steps) }
 
 // What the command is given: the text of its files, and the options that a test starts from.
-data Job {
+pub data Job {
   before: Text,
   after: Text,
   floors: Text? = none,
@@ -23,7 +30,7 @@ data Job {
 }
 
 // An option in `arguments` overrides the job's own.
-fn Job.run(self, arguments: Str = "") -> CommandResult {
+pub fn Job.run(self, arguments: Str = "") -> CommandResult {
   write_file("before", @before)
   write_file("after", @after)
   var command = "before after -o out"
@@ -35,15 +42,15 @@ fn Job.run(self, arguments: Str = "") -> CommandResult {
   run_command("{command} {@options} {arguments}")
 }
 
-fn refusal(message: Str) -> CommandResult {
+pub fn refusal(message: Str) -> CommandResult {
   CommandResult { exit_code: 2, stderr: "shadow: {message}\n" }
 }
 
-fn warning(name: Str, z: Str) -> Text {
+pub fn warning(name: Str, z: Str) -> Text {
   "shadow: {name}: the floor may be marked too low, since a face is just above it at z = {z}\n"
 }
 
-fn saved_pictures() -> List<Text> {
+pub fn saved_pictures() -> List<Text> {
   var names = List<Text>()
   scenarios.main_host().edit_disk(disk => {
     names = disk.files.keys().filter(name => name.ends_with(".png")).sorted()
@@ -52,185 +59,15 @@ fn saved_pictures() -> List<Text> {
   names
 }
 
-fn pixels_of(name: Str) -> List<Rgb> {
+pub fn pixels_of(name: Str) -> List<Rgb> {
   read_pixels(read_file_bytes("out/{name}.png") else panic("expected a picture"))
 }
 
-fn colors_of(name: Str) -> List<ColorName> { pixels_of(name).map(name_of) }
+pub fn colors_of(name: Str) -> List<ColorName> { pixels_of(name).map(name_of) }
 
-fn rows_of(result: CommandResult, balcony: Str) -> List<List<Text>> {
+pub fn rows_of(result: CommandResult, balcony: Str) -> List<List<Text>> {
   rows = result.stdout.lines().map(row => row.words().map(word => "{word}"))
   rows.filter(row => row[0] == balcony)
-}
-
-// A wall that runs east and west, 4 m high. The work moves it from y = -2 to y = -3, and from the
-// west of x = 1 to the east of x = -1.
-const moved_wall = Job {
-  before: "v -9 -2 0\nv 1 -2 0\nv 1 -2 4\nv -9 -2 4\nf 1 2 3 4\n",
-  after: "v -1 -3 0\nv 9 -3 0\nv 9 -3 4\nv -1 -3 4\nf 1 2 3 4\n",
-  options: "--eye 0,5,1.5 --look-at 0,0,0 --width 8 --height 6 --map-size 256",
-}
-
-const wall_and_floors = Job {
-  ..moved_wall,
-  floors: "front -2,0,0 4,0,0 4,3,0\nback 0,40,0 1,40,0 1,41,0\n",
-}
-
-// With the sun due south at 45 degrees, the old wall shades 3 by 2 of the front balcony's samples,
-// and the new one 5 by 1. They have 2 in common.
-test "counts each balcony's samples under each sun" with scenarios {
-  with_tool(() => {
-    expected = """
-      balcony  sun     samples  always-lit  always-shaded  newly-shaded  newly-lit  texel-cm
-      front    180,45       18           9              2             3          4       6.3
-      front    0,90         18          18              0             0          0       6.3
-      front    all          36          27              2             3          4       6.3
-      back     180,45        1           1              0             0          0      25.0
-      back     0,90          1           1              0             0          0      50.0
-      back     all           2           2              0             0          0      50.0
-
-      """
-    expect wall_and_floors.run("--spacing 1 --sun 180,45 --sun 0,90")
-      == CommandResult { stdout: expected }
-  })
-}
-
-// Overhead, the long balcony's samples are from 0.5 to 39.5 m from the viewer, which takes four
-// maps. A sun in the south sees them foreshortened, and needs fewer.
-test "texel-cm is the coarsest, whichever sample or sun has it" with scenarios {
-  with_tool(() => {
-    job = Job { ..moved_wall, floors: each("a 0,5,0 0,45,0 1,45,0", "a 0,45,0 0,5,0 1,5,0") }
-    suns = "--sun 180,45 --sun 0,90 --sun 180,5"
-    rows = job.run("--spacing 1 {suns}").stdout.lines()
-    expect rows.map(row => row.words().list()[7]) == ["texel-cm", "25.0", "50.0", "6.3", "50.0"]
-  })
-}
-
-test "identical scenes show no change" with scenarios {
-  with_tool(() => {
-    job = Job { ..wall_and_floors, after: moved_wall.before }
-    rows = job.run("--spacing 1 --sun 180,45").stdout.lines()
-    expect rows[1].words().list() == ["front", "180,45", "18", "12", "6", "0", "0", "6.3"]
-  })
-}
-
-// The wall's shadow is (1 - 0.01) / tan 20° = 2.72 m long at the samples' height, and 1.5 texels of
-// 12.5 cm are 0.548 m along the floor. This case uses 1.4 of them.
-test "a low sun's shadow ends within the bound of where exact rays put it" with scenarios {
-  with_tool(() => {
-    job = Job {
-      ..moved_wall,
-      before: "v 0 90 0\nv 1 90 0\nv 0 90 1\nf 1 2 3\n",
-      after: "v -9 0 0\nv 9 0 0\nv 9 0 1\nv -9 0 1\nf 1 2 3 4\n",
-      floors: "a 0,0,0 0,4,0 0.001,4,0",
-    }
-
-    options = "--eye 300,0,2 --sun 180,20 --spacing 0.001 --map-size 8192"
-    row = job.run(options).stdout.lines()[1].words().list()
-    expect row[2] == "4000" and row[7] == "12.5"
-    expect row[5].to_int() is some(shaded) and (shaded - 2720).abs() <= 548
-  })
-}
-
-test "a bad file is named, with its line" with scenarios {
-  with_tool(() => {
-    expect Job { ..moved_wall, before: "a 0,0,0 1,0,0 1,1,0" }.run("--sun 0,9")
-      == refusal("before:1: expected an OBJ file whose surfaces are all polygons")
-    expect Job { ..moved_wall, floors: "\na 0,0,0 1,0,0 2,0,0" }.run("--sun 0,9")
-      == refusal("floors:2: the corners are in a line")
-    expect Job { ..moved_wall, floors: "a 0,0,0 9000,0,0 9000,9000,0" }.run("--sun 0,9")
-      == refusal("the balconies have over 50,000,000 samples, so raise --spacing")
-    expect run_command("before gone -o out {moved_wall.options} --sun 0,9")
-      == refusal("gone: no such file or folder")
-  })
-}
-
-test "a bad option is named" with scenarios {
-  (arguments, name) = each(
-    ("", "--sun"),
-    ("--sun 90,-1", "--sun"),
-    ("--sun 0,9 --spacing 0", "--spacing"),
-    ("--sun 0,9 --map-size 100", "--map-size"),
-    ("--sun 0,9 --eye 1,2", "--eye"),
-    ("--sun 0,9 --eye 0,0,0", "--look-at"),
-    ("--sun 0,9 --width 0", "--width"),
-    ("--sun 0,9 --fov 180", "--fov"),
-    ("--sun 0,9 --ground -2e8", "--ground"),
-    ("--sun 0,9 --ground -100000000.1", "--ground"),
-    ("--sun 0,9 --ground nan", "--ground"),
-    ("--sun 0,9 --ground -inf", "--ground"),
-    ("--sun 0,9 --ground 0,0,0", "--ground"),
-    ("--sun 0,9 --ground street", "--ground"),
-    ("--sun 0,9 --mark-new=green", "--mark-new"),
-  )
-
-  with_tool(() => {
-    result = moved_wall.run(arguments)
-    expect result.exit_code == 2 and result.stdout == ""
-    expect result.stderr.lines()[0].contains(name)
-  })
-}
-
-test "saves a picture for each sun" with scenarios {
-  with_tool(() => {
-    expect moved_wall.run("--sun 180,45 --sun 0,22.5") == CommandResult {}
-    south = read_file_bytes("out/sun-180-45.png") else panic("expected a picture")
-    north = read_file_bytes("out/sun-0-22.5.png") else panic("expected a picture")
-    expect south.be32(16) == 8 and south.be32(20) == 6 and south != north
-  })
-}
-
-// The parts are checked in their own tests. This checks that the command gives them the right
-// things.
-test "a picture shows the scene after, under its own sun, as the options ask" with scenarios {
-  camera = camera_at(vec3(0.0, 5.0, 1.5), vec3(0.0, 0.0, 0.0), 100.0, 24, 16)
-  (before, after) = (obj.parse(moved_wall.before), obj.parse(moved_wall.after))
-  site = Study {
-    before,
-    after,
-    view: View(camera, after),
-    samples: balcony.sample([], 1.0),
-    map_size: 256,
-  }
-
-  with_tool(() => {
-    options = "--fov 100 --width 24 --height 16 --sun 180,45 --sun 140,20"
-    expect moved_wall.run(options) == CommandResult {}
-    for sun in [Sun { azimuth: 180.0, altitude: 45.0 }, Sun { azimuth: 140.0, altitude: 20.0 }] {
-      expected = png.encode(24, 16, picture.paint(site.view, sun, site.under(sun).pixels))
-      expect read_file_bytes("out/sun-{sun.azimuth}-{sun.altitude}.png") == expected
-    }
-  })
-}
-
-// The sun sees the world's diagonal side on, so the balcony is as far out in the maps as any can
-// be.
-test "there's a map for a balcony at the far corner of the world" with scenarios {
-  with_tool(() => {
-    job = Job { ..moved_wall, floors: "a 1e8,1e8,1e8 99999999,1e8,1e8 99999999,99999999,1e8" }
-    options = "--eye=-1e8,-1e8,-1e8 --sun 225,54.7356 --spacing 1 --map-size {each(64, 16384)}"
-    result = job.run(options)
-    expect result.stdout.lines()[1].words().list()[2..7] == ["1", "1", "0", "0", "0"]
-  })
-}
-
-test "a picture that can't be saved fails the run" with scenarios {
-  with_tool(() => {
-    write_file("out", "a file, and not a folder")
-    result = wall_and_floors.run("--sun 180,45")
-    expect result.exit_code == 3 and result.stdout == ""
-  })
-}
-
-// One triangle is on one side of the roof's diagonal, and two are on the other.
-test "no sun gets through a roof where a corner lies on another triangle's edge" with scenarios {
-  with_tool(() => {
-    corners = "v -6.2 -6.2 9\nv 17 -6.2 9\nv 17 17 9\nv -6.2 17 9\nv -0.2 -0.2 9\n"
-    roof = corners + "f 1 3 4\nf 1 5 2\nf 5 3 2\n"
-    job = Job { ..moved_wall, before: roof, after: roof, floors: "a -3,-3,0 3,-3,0 3,3,0" }
-    result = job.run("--sun 0,90 --eye 0,0,1.5 --map-size 8192")
-    expect result.stdout.lines()[1].words().list()[2..5] == ["3600", "0", "3600"]
-  })
 }
 
 test "a warped roof that's listed from another corner shows no change" with scenarios {
@@ -247,128 +84,6 @@ test "a warped roof that's listed from another corner shows no change" with scen
     expect result.stdout.lines()[1].words().list()[5..7] == ["0", "0"]
   })
 }
-
-test "a tower or a balcony isn't lost when its lines end with CR alone" with scenarios {
-  with_tool(() => {
-    after = moved_wall.before + "o tower\rv -9 38 0\rv 9 38 0\rv 0 38 30\rf -1 -2 -3\r"
-    floors = each<Text?>(wall_and_floors.floors, "# Wing A\rback 0,40,0 1,40,0 1,41,0\r")
-    result = Job { ..moved_wall, after, floors }.run("--spacing 1 --sun 180,45")
-    expect result.stdout.words().list().last_items(8)[..7]
-      == ["back", "180,45", "1", "0", "0", "1", "0"]
-  })
-}
-
-test "a vertex that's in no face doesn't move the street's shadows" with scenarios {
-  with_tool(() => {
-    expect moved_wall.run("--sun 180,45") == CommandResult {}
-    plain = read_file_bytes("out/sun-180-45.png")
-    surveyed = Job { ..moved_wall, after: moved_wall.after + "v 0 0 -14\np -1\n" }
-    expect surveyed.run("--sun 180,45") == CommandResult {}
-    expect read_file_bytes("out/sun-180-45.png") == plain
-  })
-}
-
-const shed = block_text(vec3(30.0, 0.0, 0.0), vec3(34.0, 4.0, 3.0))
-
-// The work adds a tower from z = -9 to z = 20. The picture is one pixel.
-const basement = Job {
-  before: shed,
-  after: shed + block_text(vec3(-5.0, -5.0, -9.0), vec3(5.0, 5.0, 20.0)),
-  options: "--width 1 --height 1",
-}
-
-const north_of_basement = Job {
-  ..basement,
-  floors: "flat -1,21,3 1,21,3 1,23,3\nyard -1,27,-3 1,27,-3 1,29,-3\n",
-  options: "{basement.options} --eye 0,30,10 --look-at 0,28,0 --sun 180,45",
-}
-
-// Level ground, under a sun that's 45 degrees up.
-const cream: png.Rgb = [240, 232, 216]
-const red: png.Rgb = [200, 50, 70]
-
-// The shadow ends at y = 25 on a street at z = 0, and at y = 34 on one at the basement's floor. The
-// yard is 3 m below z = 0, and half of it is past the shadow.
-test "--ground keeps the street above a basement, and a sunken yard keeps its sun" with scenarios {
-  (option, color) = each(("--ground 0", cream), ("", red), ("--ground -4.5", red))
-  with_tool(() => {
-    expected = """
-      balcony  sun     samples  always-lit  always-shaded  newly-shaded  newly-lit  texel-cm
-      flat     180,45      400         200              0           200          0       0.4
-      yard     180,45      400         200              0           200          0       0.4
-
-      """
-    expect north_of_basement.run(option) == CommandResult { stdout: expected }
-    expect read_file_bytes("out/sun-180-45.png") == png.encode(1, 1, [color])
-  })
-}
-
-// The basement's wall faces away from the sun, so it would be slate.
-test "the street hides the basement behind it" with scenarios {
-  with_tool(() => {
-    expect basement.run("--eye 0,-20,10 --look-at 0,-5,-5 --sun 0,45 --ground 0")
-      == CommandResult {}
-    expect read_file_bytes("out/sun-0-45.png") == png.encode(1, 1, [red])
-  })
-}
-
-test "an eye that's at or below the ground is refused, with no picture" with scenarios {
-  with_tool(() => {
-    expect north_of_basement.run("--ground {each("10", "10.001", "1e8")}")
-      == refusal("--eye has to be above --ground")
-    expect read_file_bytes("out/sun-180-45.png") is none
-  })
-}
-
-test "the ground may be anywhere below the eye" with scenarios {
-  with_tool(() => {
-    expect north_of_basement.run("--ground {each("9.999999", "-1e8")}").exit_code == 0
-    expect read_file_bytes("out/sun-180-45.png") is not none
-  })
-}
-
-// The slab rises through the samples by 1 in 1,000, so some are at the very limit of its shade.
-test "--ground doesn't change the row of a balcony that a slab all but touches" with scenarios {
-  with_tool(() => {
-    corners = "v -9 -9 0.0023\nv 9 -9 0.0203\nv 9 9 0.0203\nv -9 9 0.0023\n"
-    slab = corners + "f 1 2 3 4\n"
-    job = Job { ..moved_wall, before: slab, after: slab, floors: "a 0,0,0 2,0,0 2,2,0" }
-    options = "--spacing 0.01 --eye 0,-4,3 --look-at 0,1,0 --sun 150,60 --map-size 8192"
-    plain = job.run(options)
-    expect plain.exit_code == 0
-    expect job.run("{options} --ground {each("0.5", "2", "-1")}") == plain
-  })
-}
-
-test "a steep cell of a hillside is refused with advice, and following it works" with scenarios {
-  with_tool(() => {
-    corners = "v 0 0 0\nv 5 0 7\nv 5 5 1\nv 0 5 7\n"
-    expect Job { ..moved_wall, before: corners + "f 1 2 3 4\n" }.run("--sun 180,45") == refusal(
-      "before:5: the face crosses itself or is too twisted, so export the mesh as triangles"
-    )
-    expect Job { ..moved_wall, before: corners + "f 1 2 3\nf 1 3 4\n" }.run("--sun 180,45")
-      == CommandResult {}
-  })
-}
-
-// The work replaces a long block with two towers, to the south of five balconies.
-const two_towers = Job {
-  before: block_text(vec3(-40.0, -5.0, 0.0), vec3(40.0, 5.0, 17.0)),
-  after: block_text(vec3(-20.0, -5.0, 0.0), vec3(-10.0, 5.0, 60.0))
-    + block_text(vec3(8.0, -5.0, 0.0), vec3(18.0, 5.0, 60.0)),
-  floors: five_floors,
-  options: "--eye 0,22,6 --look-at 0,0,6 --width 8 --height 5 --spacing 1",
-}
-
-const five_floors = """
-  low -0.5,14.5,3.5 1.5,14.5,3.5 1.5,16.5,3.5
-  roof -1,20,61 1,20,61 1,22,61
-  mid -0.5,19.5,3 1.5,19.5,3 1.5,21.5,3
-  ramp 3,20,62 5,20,61 5,22,61
-  high -1,20,18 1,20,18 1,22,18
-  """
-
-const mumbai = "--site 19.08,72.88 --utc-offset +05:30"
 
 test "--at counts the samples at each moment, in the order given" with scenarios {
   with_tool(() => {
@@ -411,8 +126,6 @@ const mumbai_almanac = Almanac {
   utc_offset: UtcOffset { minutes: 330 },
 }
 
-const midwinter: Date = time.Date { year: 2027, month: 12, day: 21 }
-
 test "a moment's picture is the one that --sun gives for its sun" with scenarios {
   sun = mumbai_almanac.sun_at(midwinter, 15 * 3600) else panic("it's afternoon")
   with_tool(() => {
@@ -432,51 +145,6 @@ test "a moment after sunset is refused, and no other moment's picture is saved" 
   with_tool(() => {
     expect two_towers.run("{mumbai} {moments}")
       == refusal("--at: the sun isn't above the horizon at {at} on 2027-12-21")
-    expect saved_pictures() == []
-  })
-}
-
-test "a bad option for a date is named, and no picture is saved" with scenarios {
-  whole_day = "{mumbai} --date 2027-12-21"
-  noon = "{whole_day} --at 12:00"
-  (arguments, name) = each(
-    ("{noon} --date 2027-02-29", "--date"),
-    ("{noon} --date 2100-02-29", "--date"),
-    ("{noon} --date 1949-12-31", "--date"),
-    ("{noon} --date 2101-01-01", "--date"),
-    ("{noon} --date 2027-6-21", "--date"),
-    ("{noon} --date 2027-06-21 --date 2027-12-21", "--date"),
-    ("{noon} --at 24:00", "--at"),
-    ("{noon} --at 13:00 --at 12:00", "--at"),
-    ("{noon} --site 91,0", "--site"),
-    ("{noon} --utc-offset -12:30", "--utc-offset"),
-    ("{noon} --sun 180,45", "--sun or --date"),
-    (mumbai, "--sun or --date"),
-    ("--date 2027-12-21 --site 19.08,72.88", "--utc-offset"),
-    ("--date 2027-12-21 --utc-offset +05:30", "--site"),
-    ("--sun 180,45 --site 19.08,72.88", "--site"),
-    ("--sun 180,45 --utc-offset +05:30", "--utc-offset"),
-    ("--sun 180,45 --at 12:00", "--at"),
-    ("{noon} --ground 6", "--ground"),
-    ("{whole_day} --ground 6", "--ground"),
-    ("{whole_day} --step 7", "--step"),
-    ("{whole_day} --step 0", "--step"),
-    ("{whole_day} --step -10", "--step"),
-    ("{whole_day} --step 120", "--step"),
-    ("{whole_day} --step 7.5", "--step"),
-    ("{whole_day} --lit-share 0", "--lit-share"),
-    ("{whole_day} --lit-share 101", "--lit-share"),
-    ("{whole_day} --lit-share 2.5", "--lit-share"),
-    ("{noon} --step 10", "--step"),
-    ("{noon} --lit-share 25", "--lit-share"),
-    ("--sun 180,45 --step 10", "--step"),
-    ("--sun 180,45 --lit-share 25", "--lit-share"),
-  )
-
-  with_tool(() => {
-    result = two_towers.run(arguments)
-    expect result.exit_code == 2 and result.stdout == ""
-    expect result.stderr.lines()[0].contains(name)
     expect saved_pictures() == []
   })
 }
@@ -752,9 +420,6 @@ test "marking a moment changes the towers' pixels, and no other pixel or count" 
   })
 }
 
-fn house_from(y: F64) -> Text { block_text(vec3(-10.0, y, 0.0), vec3(10.0, 20.0, 15.0)) }
-
-const facing_house = "--eye 0,0,1.6 --look-at 0,10,6"
 const rounded_house = Job { before: house_from(9.996), after: house_from(10.0) }
 
 test "a wall that's rounded by 4 mm has the sun that it had" with scenarios {
@@ -851,8 +516,6 @@ fn Survey.changes(self, before: [Face], after: [Face], sun: Sun, options: Str = 
     green: colors.count(color => color == :green),
   }
 }
-
-const house = Block { low: vec3(-3.0, 3.0, 0.0), high: vec3(3.0, 8.0, 3.0) }
 
 // Every other one all but grazes a wall, where the least step in it casts a long shadow.
 fn random_sun(edit rng: Rng) -> Sun {
@@ -1153,7 +816,7 @@ fn rooms_of(low: Vector, room: Vector, columns: Size, storeys: Size) -> List<Blo
   })
 }
 
-// The first is the ticket's. In the second, the tower's front holds all of the old one.
+// The first tower is narrower than its chawl. The second one's front holds all of the old front.
 test "all of a tower is green when it's built on the line of a chawl that's pulled down"
     with scenarios {
   (chawl, tower) = each(
