@@ -5,17 +5,20 @@
 // - ground: the street's height, with --ground and without it
 // - moments: --date with --at
 // - days: a whole day's minutes and picture
-import random { Rng }
+// - rounding: files that round or cut the same building differently
+// - warped_faces: faces that aren't flat
+// - low_floors: the warning of a floor that's marked too low
+import random
 import vectors { vec3 }
 import server/scenarios { CommandResult, read_file_bytes, run_command, write_file }
-import ./blocks { Block, Face, block, faces_of, random_blocks, sides_of, trace_ray }
+import ./blocks { Block, Face, faces_of, sides_of, trace_ray }
 import ./camera { camera_at }
 import ./colors { ColorName, name_of }
-import ./exports { block_text, blocks_text, cut_up, obj_text, point_text, to_centimeters, turned }
+import ./exports { block_text, blocks_text, cut_up, obj_text, point_text, turned }
 import ./geometry { up }
 import ./png_reader { read_pixels }
 import ./tracer { Panel, Site, first_hit, jitter }
-import ./command/jobs { facing_house, house, house_from, midwinter, moved_wall, mumbai, two_towers }
+import ./command/jobs { midwinter, mumbai, two_towers }
 
 // Runs a test's steps on a machine that has the command, and an empty disk.
 pub fn with_tool(steps: fn()) { scenarios.run(main, autostart: false, steps) }
@@ -67,21 +70,6 @@ pub fn colors_of(name: Str) -> List<ColorName> { pixels_of(name).map(name_of) }
 pub fn rows_of(result: CommandResult, balcony: Str) -> List<List<Text>> {
   rows = result.stdout.lines().map(row => row.words().map(word => "{word}"))
   rows.filter(row => row[0] == balcony)
-}
-
-test "a warped roof that's listed from another corner shows no change" with scenarios {
-  with_tool(() => {
-    corners = "v 0 0 5\nv 6 0 6\nv 6 6 5\nv 0 6 6\n"
-    job = Job {
-      ..moved_wall,
-      before: corners + "f 1 2 3 4\n",
-      after: corners + "f 2 3 4 1\n",
-      floors: "a -5,0,0 40,0,0 40,60,0",
-    }
-
-    result = job.run("--spacing 1 --sun 200,8")
-    expect result.stdout.lines()[1].words().list()[5..7] == ["0", "0"]
-  })
 }
 
 const neighbor = block_text(vec3(-9.0, -30.0, 0.0), vec3(7.0, -20.0, 14.0))
@@ -216,35 +204,6 @@ test "marking a moment changes the towers' pixels, and no other pixel or count" 
   })
 }
 
-const rounded_house = Job { before: house_from(9.996), after: house_from(10.0) }
-
-test "a wall that's rounded by 4 mm has the sun that it had" with scenarios {
-  with_tool(() => {
-    floors = "front -1,6,3 1,6,3 1,8,3\nback -1,22,3 1,22,3 1,24,3\n"
-    expected = """
-      balcony  sun     samples  always-lit  always-shaded  newly-shaded  newly-lit  texel-cm
-      front    180,40       16          16              0             0          0       0.2
-      back     180,40       16           0             16             0          0       0.8
-
-      """
-    expect Job { ..rounded_house, floors }.run("{facing_house} --sun 180,40")
-      == CommandResult { stdout: expected }
-    pixels = pixels_of("sun-180-40")
-    expect pixels[200 * 640 + 320] == [226, 219, 204]
-    expect not pixels.any(color => name_of(color).shows_change())
-  })
-}
-
-test "a wall that's rounded by 4 mm gains no minutes in a day" with scenarios {
-  with_tool(() => {
-    whole_day = "{facing_house} {mumbai} --date 2027-12-21 --step 30"
-    expect rounded_house.run(whole_day).exit_code == 0
-    pixels = pixels_of("day-2027-12-21")[..640 * 400]
-    expect pixels[200 * 640 + 320] == [246, 238, 222]
-    expect not pixels.any(color => name_of(color).shows_change())
-  })
-}
-
 // Runs with --mark-new, where the work shades a balcony to the north, and returns the picture.
 fn marked_from_the_south(before: Str, after: Str) -> List<Rgb> {
   expected = """
@@ -264,255 +223,6 @@ test "a tower that's 3 cm behind an old wall is green above it, and hidden by it
     tower = block_text(vec3(-10.0, 0.03, 0.0), vec3(10.0, 8.0, 40.0))
     pixels = marked_from_the_south(chawl, chawl + tower)
     expect name_of(pixels[200 * 640 + 320]) == :green and pixels[300 * 640 + 320] == [224, 217, 202]
-  })
-}
-
-// Where a drawn scene is put. BEFORE has it up to 1 cm from there, and AFTER rounds it to
-// centimeters, so the files differ by under 2 cm.
-data Survey { center: Vector, angle: F64, error: Vector }
-
-fn Survey.new(edit rng: Rng, site: Site) -> Survey {
-  error = jitter(edit rng).normalize_or_zero() * (0.01 * rng.float())
-  Survey { center: site.center + jitter(edit rng), angle: 7.0 * rng.float(), error }
-}
-
-fn Survey.place(self, point: Vector) -> Vector { @center + turned(point, @angle) }
-
-// What a run shows. `lost` and `gained` add up the changed pixels and the changed samples.
-data Changes { lost: Int = 0, gained: Int = 0, green: Int = 0 }
-
-// The viewer is near the origin, where the maps are finest, and looks north. One balcony is on the
-// roof of `house`, and one is in the yard behind it.
-fn Survey.changes(self, before: [Face], after: [Face], sun: Sun, options: Str = "") -> Changes {
-  floors = [("roof", vec3(-2.0, 4.0, 3.0)), ("yard", vec3(-2.0, 9.0, 0.0))].map(((name, start)) => {
-    corners = [start, start + vec3(4.0, 0.0, 0.0), start + vec3(4.0, 3.0, 0.0)]
-    "{name} " + corners.map(corner => point_text(@place(corner))).join(" ")
-  })
-
-  (eye, target) = (@place(vec3(1.0, -1.0, 6.0)), @place(vec3(0.0, 4.0, 2.0)))
-  azimuth = (sun.azimuth - @angle.to_degrees() + 720.0) % 360.0
-  job = Job {
-    before: obj_text(before, point => @place(point) + @error),
-    after: obj_text(after, point => to_centimeters(@place(point))),
-    floors: floors.join("\n"),
-  }
-
-  result = job.run(
-    "--eye {point_text(eye)} --look-at {point_text(target)} --width 24 --height 16 "
-      + "--sun {azimuth},{sun.altitude} {options}"
-  )
-
-  expect result.exit_code == 0
-  colors = colors_of("sun-{azimuth}-{sun.altitude}")
-  rows = rows_of(result, "roof") + rows_of(result, "yard")
-  counts = rows.map(row => row[2..7].map(word => word.to_int() else panic("it's a count")))
-  Changes {
-    lost: colors.count(color => color.shows_less_sun()) + counts.sum(row => row[3]),
-    gained: colors.count(color => color.shows_more_sun()) + counts.sum(row => row[4]),
-    green: colors.count(color => color == :green),
-  }
-}
-
-// Every other one all but grazes a wall, where the least step in it casts a long shadow.
-fn random_sun(edit rng: Rng) -> Sun {
-  grazing = 90.0 * F64(1 + rng.below(3)) + 0.4 * rng.float() - 0.2
-  azimuth = if rng.chance(0.5) { grazing } else { 360.0 * rng.float() }
-  Sun { azimuth, altitude: F64(1 + rng.below(90)) }
-}
-
-type Work = nothing | building | pulling_down
-
-test "however the files cut and round what stays, only what's built or pulled down changes sun" (
-  seed: u32,
-  site: Site,
-  work: Work,
-) with scenarios {
-  var rng = random.new(seed)
-  (survey, sun) = (Survey(edit rng, site), random_sun(edit rng))
-  kept = [house] + random_blocks(edit rng, 2)
-
-  // One of them is flush with the house's front, and overlaps it.
-  others = [block(1.0, 3.0, 4.0, 9.0)] + random_blocks(edit rng, 2)
-  before = cut_up(edit rng, sides_of(if work is :pulling_down { kept + others } else { kept }))
-  after = cut_up(edit rng, sides_of(if work is :building { kept + others } else { kept }))
-  with_tool(() => {
-    changes = survey.changes(before, after, sun)
-    expect changes.lost == 0 or work is :building
-    expect changes.gained == 0 or work is :pulling_down
-  })
-}
-
-// Each file's wall has a part that the other's lacks, so no face of one lies wholly on the other.
-test "the part of a wall that's in both files keeps its sun, unless it's moved by over 2 cm" (
-  seed: u32,
-  site: Site,
-  is_moved: Bool,
-) with scenarios {
-  var rng = random.new(seed)
-  survey = Survey(edit rng, site)
-  low = Panel { corner: vec3(-90.0, 3.0, -20.0), along: vec3(180.0, 0.0, 0.0), across: up * 40.0 }
-  corner = vec3(-30.0, if is_moved { 3.04 } else { 3.0 }, -20.0)
-  tall = Panel { corner, along: vec3(60.0, 0.0, 0.0), across: up * 90.0 }
-  (before, after) = (cut_up(edit rng, [low], 2), cut_up(edit rng, [tall], 2))
-  sun = Sun { azimuth: 150.0 + 60.0 * rng.float(), altitude: F64(1 + rng.below(45)) }
-  with_tool(() => {
-    expect survey.changes(before, after, sun)
-      == Changes { gained: if is_moved { 24 * 16 } else { 0 } }
-  })
-}
-
-const warped_corners = "v 10 0 6\nv 10 5 5\nv 0 5 6\n"
-const warped_roof = "v 0 0 5\n{warped_corners}f 1 2 3 4\n"
-
-// Returns the yard's four counts, and whether any pixel is red, gold or green.
-fn behind_warped_roof(before: Str, after: Str) -> (Text, Bool) {
-  options = "--eye 5,-10,15 --look-at 5,3,5 --ground 0 --sun 237,8 --mark-new"
-  result = Job { before, after, floors: "yard 22,13,3 23,13,3 23,14,3" }.run(options)
-  is_colored = colors_of("sun-237-8").any(color => color.shows_change() or color == :green)
-  (rows_of(result, "yard")[0][3..7].join(" "), is_colored)
-}
-
-test "a warped roof keeps BEFORE's shape when a corner moves by a micron" with scenarios {
-  with_tool(() => {
-    moved = "v 0.000001 0 5\n{warped_corners}f 1 2 3 4\n"
-    expect behind_warped_roof(warped_roof, moved) == ("0 4 0 0", false)
-    expect behind_warped_roof(moved, warped_roof) == ("4 0 0 0", false)
-  })
-}
-
-test "a warped roof has the shape of its two triangles, whichever file has those" with scenarios {
-  with_tool(() => {
-    triangles = "v 0 0 5\n{warped_corners}f 1 2 3\nf 1 3 4\n"
-    expect behind_warped_roof(warped_roof, triangles) == ("4 0 0 0", false)
-    expect behind_warped_roof(triangles, warped_roof) == ("4 0 0 0", false)
-  })
-}
-
-test "a roof's triangles on the other diagonal are another roof" with scenarios {
-  with_tool(() => {
-    corners = "v 0 0 5\n{warped_corners}"
-    expect behind_warped_roof("{corners}f 1 2 4\nf 2 3 4\n", "{corners}f 1 2 3\nf 1 3 4\n")
-      == ("0 0 0 4", true)
-  })
-}
-
-// Uneven ground with a warped canopy over it, as each of two files has it. A cell is one face or
-// two in each, and on the same diagonal if it's two in both. Corners nearly tie in x.
-fn uneven_scenes(edit rng: Rng) -> List<List<Face>> {
-  points = List.filled_by(25, i => {
-    vec3(F64(i % 5 * 3 - 6) + 0.002 * rng.float(), F64(i / 5 * 3), rng.float())
-  })
-
-  size = 5 + rng.below(5)
-  canopy = List.filled_by(size, i => {
-    rim = turned(vec3(-2.0, 0.0, 0.0), (360.0 * (F64(i) + 0.5) / F64(size)).to_radians())
-    rim + vec3(0.002 * rng.float(), 5.0, 3.5 + 0.4 * rng.float())
-  })
-
-  var scenes: List<List<Face>> = [[canopy], [canopy]]
-  for cell in 0..16 {
-    (first, turn) = (cell / 4 * 5 + cell % 4, rng.below(2))
-    corners = List.filled_by(4, i => points[first + [0, 1, 6, 5][(i + turn) % 4]])
-    halves: List<Face> = [corners[..3], [corners[2], corners[3], corners[0]]]
-    for edit scene in scenes {
-      scene.extend(if rng.chance(0.5) { [corners] } else { halves })
-    }
-  }
-
-  for edit scene in scenes {
-    rng.shuffle(edit scene)
-    for edit face in scene {
-      start = rng.below(face.size)
-      face = face[start..] + face[..start]
-      if rng.chance(0.5) { face.reverse() }
-    }
-  }
-
-  scenes
-}
-
-test "faces that aren't flat show no change, however they're rounded, listed or halved" (
-  seed: u32,
-  site: Site,
-  is_turned: Bool,
-) with scenarios {
-  var rng = random.new(seed), survey = Survey(edit rng, site)
-  if not is_turned { survey.angle = 0.0 }
-  scenes = uneven_scenes(edit rng)
-  sun = Sun { azimuth: 360.0 * rng.float(), altitude: F64(1 + rng.below(30)) }
-  with_tool(() => {
-    expect survey.changes(scenes[0], scenes[1], sun, "--mark-new") == Changes {}
-  })
-}
-
-// A house has a slab whose top is at z = 3, and the work puts a tower in front of it.
-const home = house_from(10.0) + block_text(vec3(-4.0, 7.0, 2.85), vec3(4.0, 10.0, 3.0))
-
-const low_floor = Job {
-  before: home,
-  after: home + block_text(vec3(0.0, -30.0, 0.0), vec3(20.0, -20.0, 60.0)),
-  floors: "true -1,7.5,3 1,7.5,3 1,9.5,3\nA-102 -1,7.5,2.9 1,7.5,2.9 1,9.5,2.9\n",
-  options: "--eye 0,0,6 --look-at 0,10,3 --width 640 --height 400 --spacing 0.5",
-}
-
-test "a balcony that's marked 10 cm too low is warned of, and keeps its row" with scenarios {
-  with_tool(() => {
-    expected = """
-      balcony  sun     samples  always-lit  always-shaded  newly-shaded  newly-lit  texel-cm
-      true     180,40       16           8              0             8          0       0.2
-      A-102    180,40       16           0             16             0          0       0.2
-
-      """
-    expect low_floor.run("--sun 180,40")
-      == CommandResult { stdout: expected, stderr: warning("A-102", "3.000") }
-  })
-}
-
-test "a low balcony is warned of once, however many suns, moments or days there are"
-    with scenarios {
-  days = "{mumbai} --date 2027-12-21 --date 2027-06-21"
-  request = each("--sun 180,40 --sun 0,90", "{days} --at 12:00 --at 15:00", "{days} --step 60")
-  with_tool(() => {
-    result = low_floor.run("{request} --width 8 --height 5")
-    expect result.exit_code == 0 and result.stderr == warning("A-102", "3.000")
-  })
-}
-
-// Each floor has a few slabs over or under it, in either scene or both. They're at any slope, whole
-// centimeters from its middle, and have a corner, an edge or a diagonal over that as often as not.
-test "just the floors with a face from 1 to 30 cm over their middle are warned of" (
-  seed: u32,
-  site: Site,
-) with scenarios {
-  var rng = random.new(seed), floors = "", expected = ""
-  var scenes: List<List<Face>> = [cut_up(edit rng, sides_of([house]), 1); 2]
-  for i in 1..=4 {
-    middle = vec3(F64(20 * i), 0.0, F64(rng.below(9000)) / 100.0)
-    (along, across) = (vec3(2.0, 1.0, 0.1 * F64(rng.below(3))), vec3(-1.0, 3.0, 0.0))
-    floor = Panel { corner: site.center + middle - (along + across) * 0.5, along, across }
-    floors.add("F{i} {floor.corners()[..3].map(point_text).join(" ")}\n")
-
-    var highest: Int? = none
-    for _ in 0..rng.below(4) {
-      gap = [-5, 0, 1, 30, 31, rng.below(40)][rng.below(6)]
-      shift = [0.0, 0.5, 0.5, 0.3, -0.1][rng.below(5)]
-      (run, width) = (vec3(1.0, 0.0, F64(rng.below(3))), turned(vec3(0.0, 1.0, 0.0), rng.float()))
-      corner = middle + up * (F64(gap) / 100.0) - (run + width) * shift
-      slab = cut_up(edit rng, [Panel { corner, along: run, across: width }])
-      for scene in [[0, 0], [0, 1], [1, 1]][rng.below(3)] { scenes[scene].extend(slab) }
-      if shift >= 0.0 and 1 <= gap <= 30 { highest = max(highest else 0, gap) }
-    }
-
-    if highest is some(gap) {
-      expected.add(warning("F{i}", (site.center.z + middle.z + F64(gap) / 100.0).to_fixed(3)))
-    }
-  }
-
-  files = scenes.map(scene => obj_text(scene, point => site.center + point))
-  with_tool(() => {
-    job = Job { before: files[0], after: files[1], floors }
-    result = job.run("{facing_house} --sun 0,90 --width 1 --height 1")
-    expect result.exit_code == 0 and result.stderr == expected
   })
 }
 
