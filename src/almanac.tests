@@ -4,7 +4,7 @@ import time
 import vectors { vec3 }
 import ./geometry { Vector }
 
-// The ticket allows 0.05 degrees. The references here have errors of their own, so this asks more.
+// README.md allows 0.05 degrees. The references here have errors of their own, so this asks more.
 const tolerance = 0.02
 
 fn date_of(text: Str) -> Date { time.Date.parse(text) else panic("it's a date") }

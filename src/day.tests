@@ -63,7 +63,7 @@ fn Trial.study(self, balconies: [Balcony], width: Int = 8, height: Int = 6) -> S
 
 fn Trial.outcome(self) -> DayOutcome { follow(@study(@balconies), @suns, @step, @share) }
 
-// The ticket's words, for a balcony that's asked about alone, one sun at a time.
+// README.md's rules for a day, for a balcony that's asked about alone, one sun at a time.
 fn Trial.model(self, balcony: Balcony) -> (List<Int>, F64, List<Int>) {
   var before = 0, after = 0, gained = 0, lost = List<Int>(), coarsest = 0.0
   for i, sun in @suns {
