@@ -33,6 +33,44 @@ test "a tower that's 3 cm behind an old wall is green above it, and hidden by it
   })
 }
 
+// AFTER has the roof in two halves, which share corners with a new wall along its north edge.
+test "a roof that's cut anew isn't green for meeting a new wall at a right angle" with scenarios {
+  house = faces_of([Block { low: vec3(-10.0, 0.0, 0.0), high: vec3(10.0, 10.0, 6.0) }])
+  changed = [
+    Panel {
+      corner: vec3(-10.0, 0.0, 6.0),
+      along: vec3(10.0, 0.0, 0.0),
+      across: vec3(0.0, 10.0, 0.0),
+    },
+    Panel {
+      corner: vec3(0.0, 0.0, 6.0),
+      along: vec3(10.0, 0.0, 0.0),
+      across: vec3(0.0, 10.0, 0.0),
+    },
+    Panel { corner: vec3(-10.0, 10.0, 6.0), along: vec3(20.0, 0.0, 0.0), across: up * 14.0 },
+  ]
+
+  roofless = house[..1] + house[2..]
+  job = Job {
+    before: obj_text(house, point => point),
+    after: obj_text(roofless + changed.map(panel => copy panel.corners()[..]), point => point),
+    floors: "north -1,20,3 1,20,3 1,22,3",
+  }
+
+  with_tool(() => {
+    expected = """
+      balcony  sun     samples  always-lit  always-shaded  newly-shaded  newly-lit  texel-cm
+      north    180,45       16           0              0            16          0       0.8
+
+      """
+    expect job.run("--eye 0,-25,25 --look-at 0,5,6 --sun 180,45 --mark-new")
+      == CommandResult { stdout: expected }
+    colors = colors_of("sun-180-45")
+    expect colors[200 * 640 + 280] == :cream and colors[200 * 640 + 360] == :cream
+    expect colors[120 * 640 + 320] == :green
+  })
+}
+
 // Runs with --mark-new. A pixel has to be green just if its ray meets `built` before all else.
 fn expect_just_this_green(
   built: [Panel],

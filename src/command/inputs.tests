@@ -1,7 +1,7 @@
 // How the files and the options are read, and which of them are refused.
 import server/scenarios { CommandResult, run_command }
 import ../main { Job, refusal, saved_pictures, with_tool }
-import ./jobs { moved_wall, mumbai, two_towers, wall_and_floors }
+import ./jobs { far_fence, moved_wall, mumbai, two_towers, wall_and_floors }
 
 test "a tower or a balcony isn't lost when its lines end with CR alone" with scenarios {
   with_tool(() => {
@@ -10,6 +10,37 @@ test "a tower or a balcony isn't lost when its lines end with CR alone" with sce
     result = Job { ..moved_wall, after, floors }.run("--spacing 1 --sun 180,45")
     expect result.stdout.words().list().last_items(8)[..7]
       == ["back", "180,45", "1", "0", "0", "1", "0"]
+  })
+}
+
+// The new roof is an L, and half of the court is under it. Every line ends with CR alone.
+test "a balcony named #102 is a comment, and a sun that's given twice counts twice" with scenarios {
+  roof = "v 6 2 5\nv 2 2 5\nv 2 6 5\nv 0 6 5\nv 0 0 5\nv 6 0 5\nf -6 -5 -4 -3 -2 -1\n"
+  job = Job {
+    before: far_fence,
+    after: (far_fence + roof).replace("\n", "\r"),
+    floors: "#102 3,3,0 5,3,0 5,5,0\rcourt 1,2.5,0 3,2.5,0 3,4.5,0\r",
+  }
+
+  with_tool(() => {
+    expected = """
+      balcony  sun   samples  always-lit  always-shaded  newly-shaded  newly-lit  texel-cm
+      court    0,90       16           8              0             8          0       0.2
+      court    0,90       16           8              0             8          0       0.2
+      court    all        32          16              0            16          0       0.2
+
+      """
+    expect job.run("--eye 3,-3,9 --look-at 3,3,0 --sun 0,90 --sun 0,90")
+      == CommandResult { stdout: expected }
+  })
+}
+
+test "a second balcony with the same name is refused, with its line" with scenarios {
+  floors = "A-1 0,0,3 2,0,3 2,1,3\nA-1 0,0,6 2,0,6 2,1,6\n"
+  with_tool(() => {
+    job = Job { before: far_fence, after: far_fence, floors }
+    expect job.run("--eye 0,4,3 --look-at 0,2,0 --sun 180,45")
+      == refusal("floors:2: an earlier balcony has the same name")
   })
 }
 

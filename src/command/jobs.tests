@@ -47,3 +47,6 @@ pub fn house_from(y: F64) -> Text { block_text(vec3(-10.0, y, 0.0), vec3(10.0, 2
 pub const facing_house = "--eye 0,0,1.6 --look-at 0,10,6"
 
 pub const house = Block { low: vec3(-3.0, 3.0, 0.0), high: vec3(3.0, 8.0, 3.0) }
+
+// One small face that's out of the way, since a mesh can't be empty.
+pub const far_fence = "v 20 0 0\nv 21 0 0\nv 21 0 1\nv 20 0 1\nf -4 -3 -2 -1\n"

@@ -7,7 +7,7 @@ import ../exports { block_text, cut_up, obj_text, point_text, turned }
 import ../geometry { up }
 import ../main { Job, warning, with_tool }
 import ../tracer { Panel, Site }
-import ./jobs { facing_house, house, house_from, mumbai }
+import ./jobs { facing_house, far_fence, house, house_from, mumbai }
 
 // A house has a slab whose top is at z = 3, and the work puts a tower in front of it.
 const home = house_from(10.0) + block_text(vec3(-4.0, 7.0, 2.85), vec3(4.0, 10.0, 3.0))
@@ -39,6 +39,27 @@ test "a low balcony is warned of once, however many suns, moments or days there 
   with_tool(() => {
     result = low_floor.run("{request} --width 8 --height 5")
     expect result.exit_code == 0 and result.stderr == warning("A-102", "3.000")
+  })
+}
+
+test "a face that only BEFORE has is warned of at 30 cm, and not at 31" with scenarios {
+  job = Job {
+    before: far_fence
+      + "v -5 -1 3.3\nv -1 -1 3.3\nv -1 3 3.3\nv -5 3 3.3\nf -4 -3 -2 -1\n"
+      + "v 1 -1 3.31\nv 5 -1 3.31\nv 5 3 3.31\nv 1 3 3.31\nf -4 -3 -2 -1\n",
+    after: far_fence,
+    floors: "at-30 -4,0,3 -2,0,3 -2,2,3\nat-31 2,0,3 4,0,3 4,2,3\n",
+  }
+
+  with_tool(() => {
+    expected = """
+      balcony  sun   samples  always-lit  always-shaded  newly-shaded  newly-lit  texel-cm
+      at-30    0,90       16           0              0             0         16       0.2
+      at-31    0,90       16           0              0             0         16       0.2
+
+      """
+    expect job.run("--eye 0,-5,6 --look-at 0,1,3 --sun 0,90")
+      == CommandResult { stdout: expected, stderr: warning("at-30", "3.300") }
   })
 }
 

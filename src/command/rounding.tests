@@ -41,6 +41,60 @@ test "a wall that's rounded by 4 mm gains no minutes in a day" with scenarios {
   })
 }
 
+// A wall that runs east and west, and stands at z = 0.
+fn wall(west: F64, east: F64, y: F64, height: F64) -> Text {
+  "v {west} {y} 0\nv {east} {y} 0\nv {east} {y} {height}\nv {west} {y} {height}\nf -4 -3 -2 -1\n"
+}
+
+const behind_wall = "--eye 0,4,3 --look-at 0,2,0 --sun 180,45"
+
+// Each balcony has one sample, which is just past the shadow of a wall that's 3 m high.
+test "a wall that's 1.8 cm taller is only rounded, and one that's 5 cm taller takes sun"
+    with scenarios {
+  job = Job {
+    before: wall(-4.0, -1.0, 0.0, 3.0) + wall(1.0, 4.0, 0.0, 3.0),
+    after: wall(-4.0, -1.0, 0.0, 3.018) + wall(1.0, 4.0, 0.0, 3.05),
+    floors: """
+      rounded -3,2.997,0 -2.6,2.997,0 -2.6,3.001,0
+      raised 2,2.997,0 2.4,2.997,0 2.4,3.001,0
+      """,
+  }
+
+  with_tool(() => {
+    expected = """
+      balcony  sun     samples  always-lit  always-shaded  newly-shaded  newly-lit  texel-cm
+      rounded  180,45        1           0              1             0          0       0.2
+      raised   180,45        1           0              0             1          0       0.2
+
+      """
+    expect job.run(behind_wall) == CommandResult { stdout: expected }
+  })
+}
+
+// The middle balcony's one sample is in the shadow of AFTER's wall, and just past that of BEFORE's.
+test "two walls that are 1.8 cm apart are one surface just where they overlap" with scenarios {
+  job = Job {
+    before: wall(-4.0, 1.0, 0.0, 3.0),
+    after: wall(-1.0, 4.0, 0.018, 3.0),
+    floors: """
+      west -3,1.998,0 -2.6,1.998,0 -2.6,2.002,0
+      overlap -0.2,2.997,0 0.2,2.997,0 0.2,3.001,0
+      east 2,1.998,0 2.4,1.998,0 2.4,2.002,0
+      """,
+  }
+
+  with_tool(() => {
+    expected = """
+      balcony  sun     samples  always-lit  always-shaded  newly-shaded  newly-lit  texel-cm
+      west     180,45        1           0              0             0          1       0.2
+      overlap  180,45        1           0              1             0          0       0.2
+      east     180,45        1           0              0             1          0       0.2
+
+      """
+    expect job.run(behind_wall) == CommandResult { stdout: expected }
+  })
+}
+
 // Every other one all but grazes a wall, where the least step in it casts a long shadow.
 fn random_sun(edit rng: Rng) -> Sun {
   grazing = 90.0 * F64(1 + rng.below(3)) + 0.4 * rng.float() - 0.2

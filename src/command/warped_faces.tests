@@ -1,7 +1,7 @@
 // Faces that aren't flat, which have the same shape in both scenes.
 import random { Rng }
 import vectors { vec3 }
-import server/scenarios
+import server/scenarios { CommandResult }
 import ../blocks { Face }
 import ../exports { turned }
 import ../main { Job, colors_of, rows_of, with_tool }
@@ -57,6 +57,24 @@ test "a roof's triangles on the other diagonal are another roof" with scenarios 
     corners = "v 0 0 5\n{warped_corners}"
     expect behind_warped_roof("{corners}f 1 2 4\nf 2 3 4\n", "{corners}f 1 2 3\nf 1 3 4\n")
       == ("0 0 0 4", true)
+  })
+}
+
+test "the other diagonal changes the counts without --mark-new too" with scenarios {
+  job = Job {
+    before: "v 0 0 5\n{warped_corners}f 1 2 4\nf 2 3 4\n",
+    after: "v 0 0 5\n{warped_corners}f 1 2 3\nf 1 3 4\n",
+    floors: "yard 22,13,3 23,13,3 23,14,3",
+  }
+
+  with_tool(() => {
+    expected = """
+      balcony  sun    samples  always-lit  always-shaded  newly-shaded  newly-lit  texel-cm
+      yard     237,8        4           0              0             0          4       0.4
+
+      """
+    expect job.run("--eye 5,-10,15 --look-at 5,3,5 --ground 0 --sun 237,8")
+      == CommandResult { stdout: expected }
   })
 }
 
