@@ -1,7 +1,9 @@
 // Finds the new building: the faces that the scene after has, and the scene before doesn't.
 import parallel
-import ./cover { Cover, Shape }
+import ./cover { Cover }
+import ./geometry { file_tolerance }
 import ./mesh { Mesh, Spot, key_of }
+import ./shape { Shape, are_parallel, center_of, is_sliver }
 
 // How many times each scene lists one triangle.
 type Listings { before: Size = 0, after: Size = 0 }
@@ -50,7 +52,7 @@ pub fn new_faces(before: Mesh, after: Mesh) -> Mesh {
   // A wall that's cut at other corners, and runs on into a new one, was rebuilt along with that.
   after.spread(edit is_new, is_fresh, (from, to) => {
     not is_sliver(after.shape(from))
-      and cover.are_parallel(after.shape(from), after.shape(to))
+      and are_parallel(after.shape(from), after.shape(to))
       and not is_on_old_corners(after.shape(to), standing, fresh_cover)
   })
 
@@ -69,9 +71,9 @@ pub fn new_faces(before: Mesh, after: Mesh) -> Mesh {
 // Whether both files have its corners, and those of the old triangle under its middle. They do if
 // its face is only rounded, or cut into triangles in another way.
 fn is_on_old_corners(shape: Shape, earlier: Cover, later: Cover) -> Bool {
-  under = earlier.shape_at((shape[0] + shape[1] + shape[2]) / 3.0) else return false
-  shape.all(corner => earlier.has_corner(corner, cover.slack))
-    and under.all(corner => later.has_corner(corner, cover.slack))
+  under = earlier.shape_at(center_of(shape)) else return false
+  shape.all(corner => earlier.has_corner(corner, file_tolerance))
+    and under.all(corner => later.has_corner(corner, file_tolerance))
 }
 
 fn cover_of(mesh: Mesh, is_chosen: fn(Int) -> Bool) -> Cover {
@@ -104,10 +106,4 @@ fn mark_whole_faces(mesh: Mesh, edit is_marked: [Bool]) {
       is_marked[polygon.start..polygon.end].fill(true)
     }
   }
-}
-
-fn is_sliver(shape: Shape) -> Bool {
-  [a, b, c] = shape
-  longest = max((b - a).length(), max((c - b).length(), (a - c).length()))
-  (b - a).cross(c - a).length() <= cover.slack * longest
 }

@@ -7,7 +7,7 @@ import ./mesh { corners_of }
 import ./obj
 import ./tracer { Site }
 
-fn shapes_of(mesh: Mesh) -> List<[Vector; 3]> {
+fn shapes_of(mesh: Mesh) -> List<Shape> {
   mesh.triangles.map(triangle => corners_of(triangle, mesh.vertices))
 }
 

@@ -2,6 +2,7 @@
 import vectors { Vec2, vec2, vec3 }
 import ./geometry { Frame, Vector }
 import ./raster { Window }
+import ./shape { Shape }
 
 // In meters. What's nearer than this in front of the eye is cut away, but it still casts shadows.
 const near = 0.01
@@ -47,7 +48,7 @@ pub inline fn Camera.ray(self, x: Int, y: Int) -> Vector {
 
 // Takes a triangle in the camera's frame, and visits the part that's in front of the camera, as up
 // to two triangles in pixels. Their z is 1 / depth, since that's what is linear in the picture.
-pub inline fn Camera.each_piece(self, corners: [Vector; 3], visit: fn([Vector; 3])) {
+pub inline fn Camera.each_piece(self, corners: Shape, visit: fn(Shape)) {
   var outline = [corners[0]; 4], size = 0
   for i, corner in corners {
     next = corners[(i + 1) % 3]

@@ -1,9 +1,7 @@
-// Says how much of a triangle lies on a set of others, however those are cut.
+// Says how much of a triangle lies on a set of others, however those are cut or rounded.
 import ./boxes { Tree }
-import ./geometry { Vector }
-
-// In meters. Two files can round the same wall to places that are this far apart.
-pub const slack = 0.02
+import ./geometry { Vector, file_tolerance }
+import ./shape { Shape, are_parallel, area_vector, has_area, normal_of }
 
 // A little more is cut away than is searched, so that what's left can't find the same triangle.
 const cut_margin = 1e-5
@@ -11,26 +9,14 @@ const cut_margin = 1e-5
 // In meters. Surfaces that are closer than this can't shade each other, even in the finest map.
 const flush = 1e-5
 
-pub type Shape = [Vector; 3]
-
-fn normal_of(shape: Shape) -> Vector {
-  [a, b, c] = shape
-  (b - a).cross(c - a).normalize_or_zero()
-}
-
-// To 8 degrees, since rounding tilts a small face by a few.
-pub fn are_parallel(shape: Shape, other: Shape) -> Bool {
-  normal_of(shape).dot(normal_of(other)).abs() > 0.99
-}
-
 pub type Cover { shapes: List<Shape>, tree: Tree }
 
 pub fn Cover.of(shapes: [Shape]) -> Cover {
-  solid = shapes.filter(([a, b, c]) => (b - a).cross(c - a).normalize() is not none)
-  Cover { tree: Tree.of(solid.size, i => boxes.around(solid[i], slack)), shapes: solid }
+  solid = shapes.filter(has_area)
+  Cover { tree: Tree.of(solid.size, i => boxes.around(solid[i], file_tolerance)), shapes: solid }
 }
 
-// Any shape that's within the slack of the point.
+// Any shape that's within the tolerance of the point.
 pub fn Cover.shape_at(self, point: Vector) -> Shape? {
   found = try @tree.find(boxes.around([point]), i => {
     not is_past_an_edge(@shapes[i], point)
@@ -43,15 +29,15 @@ pub fn Cover.shape_at(self, point: Vector) -> Shape? {
 // A long sliver's box holds many points that it doesn't. This rules most out with no square root.
 inline fn is_past_an_edge(shape: Shape, point: Vector) -> Bool {
   [a, b, c] = shape
-  area = (b - a).cross(c - a)
+  area = area_vector(shape)
   [(a, b), (b, c), (c, a)].any(((start, end)) => {
     outward = (end - start).cross(area)
     past = (point - start).dot(outward)
-    past * past.abs() > slack * slack * outward.length_squared()
+    past * past.abs() > file_tolerance * file_tolerance * outward.length_squared()
   })
 }
 
-// Whether any shape has a corner within `reach` of the point. That's at most the slack.
+// Whether any shape has a corner within `reach` of the point. That's at most the tolerance.
 pub fn Cover.has_corner(self, point: Vector, reach: F64) -> Bool {
   @tree.find(
     boxes.around([point]),
@@ -76,8 +62,8 @@ pub fn Cover.covers(self, shape: Shape) -> Bool {
   true
 }
 
-// The parts of a triangle that are straight in front of the cover or behind it, within the slack.
-// What's flush with the cover, or only cuts through it, is left out.
+// The parts of a triangle that are straight in front of the cover or behind it, within the
+// tolerance. What's flush with the cover, or only cuts through it, is left out.
 pub fn Cover.parts_beside(self, shape: Shape) -> List<Shape> {
   var parts = List<Shape>()
   @tree.each_in(boxes.around(shape), i => {
@@ -91,7 +77,7 @@ pub fn Cover.parts_beside(self, shape: Shape) -> List<Shape> {
     }
 
     for way in [normal, -normal] {
-      part = clip(part, corner => slack - (corner - under[0]).dot(way))
+      part = clip(part, corner => file_tolerance - (corner - under[0]).dot(way))
     }
 
     if is_flush(part, under[0], normal) { return }
@@ -108,10 +94,10 @@ fn is_flush(points: [Vector], origin: Vector, normal: Vector) -> Bool {
 // A plane that has all of a shape behind it. `outward` has a length of 1.
 type Bound { origin: Vector, outward: Vector }
 
-// How far a point is past the bound and its slack.
-fn Bound.excess(self, point: Vector) -> F64 { (point - @origin).dot(@outward) - slack }
+// How far a point is past the bound and its tolerance.
+fn Bound.excess(self, point: Vector) -> F64 { (point - @origin).dot(@outward) - file_tolerance }
 
-// Each face and edge has one. So has each corner, or a sharp one would stretch the slack far out.
+// Each face and edge has one. So has each corner, or a sharp one would reach far past its tip.
 fn bounds_of(shape: Shape) -> [Bound; 8] {
   [a, b, c] = shape
   normal = normal_of(shape)

@@ -8,6 +8,9 @@ pub const up: Vector = vec3(0.0, 0.0, 1.0)
 // This allows any map grid on Earth. Within it, an F64 is far more exact than the finest texel.
 pub const max_coordinate = 1e8
 
+// Two files can round the same surface to places that are this far apart.
+pub const file_tolerance = 0.02
+
 pub fn parse_coordinate(text: [u8]) -> F64? {
   number = try text.to_float()
   if number.abs() <= max_coordinate { number } else { none }

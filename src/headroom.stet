@@ -4,6 +4,7 @@ import ./bins
 import ./boxes { Tree }
 import ./geometry { Vector, up }
 import ./mesh { Mesh }
+import ./shape { Shape, area_vector }
 
 // In meters above the middle of a marked floor.
 const lowest = 0.01
@@ -41,9 +42,9 @@ fn hits_in(scene: Mesh, middles: [Vector], gaps: Tree) -> bins.Bins<(Int, F64)> 
 
 // How far a triangle is straight above a point. Its edges count, but an upright one is above
 // nothing.
-fn rise_to(shape: [Vector; 3], point: Vector) -> F64? {
+fn rise_to(shape: Shape, point: Vector) -> F64? {
   [a, b, c] = shape
-  area = (b - a).cross(c - a)
+  area = area_vector(shape)
   if area.z.abs() <= doubt * area.length() { return none }
   for (start, end) in [(a, b), (b, c), (c, a)] {
     edge = (end - start).xy()

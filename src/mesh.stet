@@ -1,6 +1,7 @@
 // A scene's buildings, as triangles. Both sides of a triangle are solid, so its winding is free.
 import vectors { Vec2, Vec3, vec2 }
 import ./geometry { Vector }
+import ./shape { Shape, area_vector }
 
 // Three positions in a mesh's `vertices`.
 pub type Triangle = [u32; 3]
@@ -22,11 +23,11 @@ pub data Mesh {
 }
 
 // A triangle's corners, from a mesh's vertices or from a copy of them in another frame.
-pub inline fn corners_of(triangle: Triangle, vertices: [Vector]) -> [Vector; 3] {
+pub inline fn corners_of(triangle: Triangle, vertices: [Vector]) -> Shape {
   [vertices[triangle[0]], vertices[triangle[1]], vertices[triangle[2]]]
 }
 
-pub inline fn Mesh.shape(self, i: Int) -> [Vector; 3] { corners_of(@triangles[i], @vertices) }
+pub inline fn Mesh.shape(self, i: Int) -> Shape { corners_of(@triangles[i], @vertices) }
 
 // A point's coordinates as bits, since a float can't be a key.
 pub type Spot = (u64, u64, u64)
@@ -36,7 +37,7 @@ fn spot_of(point: Vector) -> Spot {
   ((point.x + 0.0).bits(), (point.y + 0.0).bits(), (point.z + 0.0).bits())
 }
 
-pub inline fn spots_of(shape: [Vector; 3]) -> [Spot; 3] {
+pub inline fn spots_of(shape: Shape) -> [Spot; 3] {
   [spot_of(shape[0]), spot_of(shape[1]), spot_of(shape[2])]
 }
 
@@ -119,7 +120,7 @@ fn is_flat(vertices: [Vector], corners: [u32]) -> Bool {
   first = vertices[corners[0]]
   var area: Vector = Vec3.zero()
   for i in 2..corners.size {
-    area += (vertices[corners[i - 1]] - first).cross(vertices[corners[i]] - first)
+    area += area_vector([first, vertices[corners[i - 1]], vertices[corners[i]]])
   }
 
   limit = 1e-5 * area.length()
@@ -195,7 +196,7 @@ fn flatten(vertices: [Vector], corners: [u32]) -> List<Corner>? {
   first = vertices[corners[0]]
   var area: Vector = Vec3.zero(), largest: Vector = Vec3.zero()
   for i in 2..corners.size {
-    piece = (vertices[corners[i - 1]] - first).cross(vertices[corners[i]] - first)
+    piece = area_vector([first, vertices[corners[i - 1]], vertices[corners[i]]])
     area += piece
     if piece.length_squared() > largest.length_squared() { largest = piece }
   }

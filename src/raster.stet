@@ -5,6 +5,7 @@
 // to the triangle on its right or below it, so triangles that meet leave no gap and don't overlap.
 import vectors { Vec2, vec2 }
 import ./geometry { Vector }
+import ./shape { Shape }
 
 // The sun and the camera put their grids' centers this many cells off the round numbers. Triangles
 // that meet without sharing a whole edge round it differently, and a center that's on such a seam
@@ -68,7 +69,7 @@ pub inline fn Window.within(self, low: Vector, high: Vector) -> Window {
 // cell, and each of the others adds `step`.
 pub data Span { row: Size, column: Size, size: Size, z: F64, step: F64 }
 
-pub inline fn each_span(corners: [Vector; 3], window: Window, visit: fn(Span)) {
+pub inline fn each_span(corners: Shape, window: Window, visit: fn(Span)) {
   var high = corners[0], middle = corners[1], low = corners[2]
   if middle.y < high.y { swap(edit high, edit middle) }
   if low.y < middle.y { swap(edit middle, edit low) }

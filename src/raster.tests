@@ -4,7 +4,7 @@ import vectors { vec3 }
 const window = Window { left: -6, right: 7, top: -5, bottom: 6 }
 
 // The depths that were drawn in each cell.
-fn draw(triangles: [[Vector; 3]]) -> List<List<F64>> {
+fn draw(triangles: [Shape]) -> List<List<F64>> {
   var cells = List.filled(window.width() * window.height(), List<F64>())
   for corners in triangles {
     each_span(corners, window, span => {
@@ -41,7 +41,7 @@ test "covers the centers inside a triangle, and none outside" (a: Spot, b: Spot,
 }
 
 test "a sheet of triangles covers every cell exactly once" (seed: u32, is_on_centers: Bool) {
-  var rng = random.new(seed), points = List<Vector>(), triangles = List<[Vector; 3]>()
+  var rng = random.new(seed), points = List<Vector>(), triangles = List<Shape>()
   for i in 0..25 {
     nudge = vec3(rng.float() * 2.0, rng.float() * 2.0, 0.0)
     corner = vec3(F64(i % 5 * 5 - 10), F64(i / 5 * 5 - 10), 0.0)

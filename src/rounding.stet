@@ -4,9 +4,10 @@
 // own. So if nothing is built, the two cast the very same shadows. Moving one copy onto the other
 // would do that too, but would open cracks between it and whatever it's joined to.
 import parallel
-import ./cover { Cover, Shape }
+import ./cover { Cover }
 import ./difference { Difference }
 import ./mesh { Mesh }
+import ./shape { Shape }
 
 // Returns the scenes before and after.
 pub fn share_surfaces(take before: Mesh, take after: Mesh) -> (Mesh, Mesh) {

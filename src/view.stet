@@ -6,6 +6,7 @@ import ./geometry { Vector, up }
 import ./mesh { Mesh, corners_of }
 import ./raster { Window }
 import ./shadow { Surface }
+import ./shape { Shape, normal_of }
 import ./street
 
 const strip_rows = 16
@@ -33,9 +34,9 @@ pub fn View.new(camera: Camera, mesh: Mesh, ground: F64? = none) -> View {
   eye = camera.frame.origin
   points = parallel.map(mesh.vertices, vertex => camera.frame.local_point(vertex))
   normals = parallel.filled_by(mesh.triangles.size + 1, face => {
-    [a, b, c] = corners_of(mesh.triangles.get(face) else return up, mesh.vertices)
-    normal = (b - a).cross(c - a).normalize_or_zero()
-    if normal.dot(eye - a) < 0.0 { -normal } else { normal }
+    shape = corners_of(mesh.triangles.get(face) else return up, mesh.vertices)
+    normal = normal_of(shape)
+    if normal.dot(eye - shape[0]) < 0.0 { -normal } else { normal }
   })
 
   faces = bins.fill<u32>(
@@ -86,7 +87,7 @@ fn lowest_level(mesh: Mesh, normals: [Vector]) -> F64 {
   lowest
 }
 
-fn draw(corners: [Vector; 3], face: u32, window: Window, edit strip: [Pixel]) {
+fn draw(corners: Shape, face: u32, window: Window, edit strip: [Pixel]) {
   raster.each_span(corners, window, span => {
     start = span.row * window.width() + span.column
     for i, edit pixel in strip[start..start + span.size] {

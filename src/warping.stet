@@ -2,9 +2,8 @@
 // which the least rounding can change.
 import parallel
 import ./boxes { Extent, Tree }
-import ./cover { slack }
 import ./difference { Difference }
-import ./geometry { Vector }
+import ./geometry { Vector, file_tolerance }
 import ./mesh { Mesh, Triangle, Walk, Warped }
 
 // Returns the scenes before and after. AFTER's faces follow BEFORE's first, so all that's left for
@@ -72,7 +71,7 @@ fn Guide.new(model: Mesh, triangles: [Int]) -> Guide {
 fn place_of(scene: Mesh, corners: [u32]) -> Extent {
   var low: Vector = scene.vertices[corners[0]]
   for corner in corners { low = low.min(scene.vertices[corner]) }
-  boxes.around([low], slack)
+  boxes.around([low], file_tolerance)
 }
 
 // The quad's other diagonal, if that's the only one that the model has.
@@ -107,13 +106,14 @@ fn Guide.cut_of(self, scene: Mesh, face: Warped) -> List<Triangle>? {
   @model.triangles[twin.start..twin.end()].map(([a, b, c]) => [own[a], own[b], own[c]])
 }
 
-// A way around the scene's corners that keeps within the slack of the model's.
+// A way around the scene's corners that keeps within the tolerance of the model's.
 fn Guide.walk_along(self, path: [u32], scene: Mesh, corners: [u32]) -> Walk? {
   if path.size != corners.size { return none }
   for start in 0..corners.size {
     for walk in [Walk { start, step: 1 }, Walk { start, step: -1 }] {
       if every i, vertex in path {
-        (scene.vertices[walk.vertex(corners, i)] - @model.vertices[vertex]).length() <= slack
+        (scene.vertices[walk.vertex(corners, i)] - @model.vertices[vertex]).length()
+          <= file_tolerance
       } {
         return walk
       }
