@@ -1,6 +1,7 @@
 import random { Rng }
 import vectors { vec2, vec3 }
 import ./blocks { Block, block, mesh_of, random_blocks, sides_of }
+import ./cutting { add_face }
 import ./exports { cut_up, obj_text, to_centimeters, turned }
 import ./geometry { Vector, up }
 import ./mesh { corners_of }
@@ -19,7 +20,7 @@ fn relisted(edit rng: Rng, mesh: Mesh) -> Mesh {
     rng.shuffle(edit corners)
     first = u32(listed.vertices.size)
     listed.vertices.extend(corners)
-    listed.add_face([first, first + 1, first + 2])
+    add_face(edit listed, [first, first + 1, first + 2])
   }
 
   listed

@@ -1,6 +1,7 @@
 // Scenes of upright blocks for the tests, and a plain ray tracer that says what's right in them.
 import random { Rng }
 import vectors { vec3 }
+import ./cutting { add_face }
 import ./geometry { Vector }
 import ./mesh { Mesh }
 import ./tracer { Panel }
@@ -45,7 +46,9 @@ pub fn mesh_of(blocks: [Block]) -> Mesh {
     first = mesh.vertices.size
     mesh.vertices.extend(each_block.corners())
     for side in sides {
-      mesh.add_face(side.map(i => u32(first + i))) catch _ { panic("a rectangle isn't tangled") }
+      add_face(edit mesh, side.map(i => u32(first + i))) catch _ {
+        panic("a rectangle isn't tangled")
+      }
     }
   }
 

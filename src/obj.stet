@@ -1,5 +1,6 @@
 // Reads a mesh from a Wavefront OBJ file.
 import vectors { vec3 }
+import ./cutting
 import ./geometry { parse_coordinate }
 import ./lines
 import ./mesh { Mesh }
@@ -62,7 +63,7 @@ fn add_statement(edit mesh: Mesh, edit corners: List<u32>, statement: [u8]) {
     corners.clear()
     while words.next() is some(word) { corners.push(parse_corner(word, mesh.vertices.size)) }
     if corners.size < 3 { fail Problem.bad_face }
-    mesh.add_face(corners) catch _ { fail Problem.tangled_face }
+    cutting.add_face(edit mesh, corners) catch _ { fail Problem.tangled_face }
     if u32.of(mesh.triangles.size) is none { fail Problem.too_large }
   } else if not ignored.any(word => word.bytes == keyword) {
     fail Problem.unsupported

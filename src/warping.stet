@@ -2,9 +2,10 @@
 // which the least rounding can change.
 import parallel
 import ./boxes { Extent, Tree }
+import ./cutting { Walk }
 import ./difference { Difference }
 import ./geometry { Vector, file_tolerance }
-import ./mesh { Mesh, Triangle, Walk, Warped }
+import ./mesh { Mesh, Triangle, Warped }
 
 // Returns the scenes before and after. AFTER's faces follow BEFORE's first, so all that's left for
 // BEFORE's to follow is a pair of triangles. Each keeps its own vertices, so that no crack opens.

@@ -1,11 +1,12 @@
 import random
 import vectors { vec3 }
 import ./geometry { Frame }
+import ./mesh { corners_of }
 import ./tracer { Site, jitter }
 
 fn face(points: [Vector]) -> Mesh {
   var mesh = Mesh { vertices: copy points }
-  mesh.add_face(List.filled_by(points.size, i => u32(i)))
+  add_face(edit mesh, List.filled_by(points.size, i => u32(i)))
   mesh
 }
 
