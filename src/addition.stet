@@ -2,8 +2,10 @@
 import parallel
 import ./cover { Cover }
 import ./geometry { file_tolerance }
-import ./mesh { Mesh, Spot, key_of }
+import ./mesh { Mesh }
 import ./shape { Shape, are_parallel, center_of, is_sliver }
+import ./spots { Spot, key_of }
+import ./spreading
 
 // How many times each scene lists one triangle.
 type Listings { before: Size = 0, after: Size = 0 }
@@ -50,13 +52,13 @@ pub fn new_faces(before: Mesh, after: Mesh) -> Mesh {
   var is_new = faces_off(standing, after, is_fresh)
 
   // A wall that's cut at other corners, and runs on into a new one, was rebuilt along with that.
-  after.spread(edit is_new, is_fresh, (from, to) => {
+  spreading.across_corners(after, edit is_new, is_fresh, (from, to) => {
     not is_sliver(after.shape(from))
       and are_parallel(after.shape(from), after.shape(to))
       and not is_on_old_corners(after.shape(to), standing, fresh_cover)
   })
 
-  mark_whole_faces(after, edit is_new)
+  spreading.over_faces(after, edit is_new)
 
   var added = Mesh { vertices: after.vertices }
   for i, triangle in after.triangles {
@@ -95,15 +97,6 @@ fn faces_off(cover: Cover, mesh: Mesh, is_changed: [Bool]) -> List<Bool> {
     is_changed[i] and not cover.covers(mesh.shape(i))
   })
 
-  mark_whole_faces(mesh, edit is_off)
+  spreading.over_faces(mesh, edit is_off)
   is_off
-}
-
-fn mark_whole_faces(mesh: Mesh, edit is_marked: [Bool]) {
-  // A corner in the middle of an edge can leave a sliver, which says nothing of its face.
-  for polygon in mesh.polygons {
-    if any i in polygon.start..polygon.end { is_marked[i] and not is_sliver(mesh.shape(i)) } {
-      is_marked[polygon.start..polygon.end].fill(true)
-    }
-  }
 }

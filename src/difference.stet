@@ -1,7 +1,8 @@
 // Finds the triangles that aren't exactly the same in two scenes. Every run waits for this.
 import parallel
 import ./bins
-import ./mesh { Mesh, Spot, key_of, spots_of }
+import ./mesh { Mesh }
+import ./spots { Spot, key_of, spots_of }
 
 const bin_bits = 8
 

@@ -3,6 +3,7 @@ import parallel
 import ./geometry { file_tolerance }
 import ./mesh { Mesh }
 import ./shape { Shape, area_vector }
+import ./spreading
 
 // This is gentler than a ramp, so that one doesn't make a street of the deck that it leads to.
 const steepest = 1.0 / 15.0
@@ -14,7 +15,7 @@ pub fn find(scene: Mesh, level: F64) -> List<Bool> {
     is_open[i] and scene.shape(i).any(corner => corner.z <= level + file_tolerance)
   })
 
-  scene.spread(edit is_street, is_open, (_, _) => true)
+  spreading.across_corners(scene, edit is_street, is_open, (_, _) => true)
   is_street
 }
 
