@@ -1,7 +1,7 @@
 // Cuts a face into triangles, by taking one corner after another off its outline.
 import vectors { Vec2, Vec3, vec2 }
 import ./geometry { Vector }
-import ./mesh { Mesh, Polygon, Warped }
+import ./mesh { Mesh, Polygon }
 import ./shape { area_vector }
 
 // As seen along one axis, so a face that's steeply twisted can fail with this too.
@@ -22,13 +22,13 @@ pub fn add_face(edit mesh: Mesh, corners: [u32]) {
   }
 
   // A face that has no area can't be seen or cast a shadow.
-  var outline = flatten(mesh.vertices, in_standard_order(mesh.vertices, corners)) else return
+  var outline = flatten(mesh.vertices, corners, standard_walk(mesh.vertices, corners)) else return
   start = mesh.triangles.size
   for slack in slacks {
     while cut_ears(edit mesh, edit outline, slack) {
       if outline.size < 3 {
-        mesh.polygons.push(Polygon { start, end: mesh.triangles.size })
-        if not is_flat(mesh.vertices, corners) { mesh.warped.push(Warped { start, corners }) }
+        kept = if is_flat(mesh.vertices, corners) { List<u32>() } else { copy corners }
+        mesh.polygons.push(Polygon { start, end: mesh.triangles.size, corners: kept })
         return
       }
     }
@@ -91,9 +91,9 @@ inline fn wrap(at: Int, size: Size) -> Int {
 
 inline fn sort_key(point: Vector) -> (F64, F64, F64) { (point.x, point.y, point.z) }
 
-// Lists the corners by the walk whose points sort first. A face that isn't quite flat gets its
-// shape from where it's cut, so that mustn't depend on how a file happens to list it.
-fn in_standard_order(vertices: [Vector], corners: [u32]) -> List<u32> {
+// The walk whose points sort first. A face that isn't quite flat gets its shape from where it's
+// cut, so that mustn't depend on how a file happens to list it.
+fn standard_walk(vertices: [Vector], corners: [u32]) -> Walk {
   var first = Walk { start: 0, step: 1 }
   for start, vertex in corners {
     if sort_key(vertices[vertex]) > sort_key(vertices[corners[first.start]]) { continue }
@@ -107,18 +107,19 @@ fn in_standard_order(vertices: [Vector], corners: [u32]) -> List<u32> {
     }
   }
 
-  List.filled_by(corners.size, i => first.vertex(corners, i))
+  first
 }
 
 type Corner { vertex: u32, point: Vec2<F64>, is_tried: Bool = false }
 
 // Drops the axis that the face is most square to, so that its corners run counterclockwise.
 // Returns none if they're all in a line.
-fn flatten(vertices: [Vector], corners: [u32]) -> List<Corner>? {
-  first = vertices[corners[0]]
+fn flatten(vertices: [Vector], corners: [u32], walk: Walk) -> List<Corner>? {
+  first = vertices[walk.vertex(corners, 0)]
   var area: Vector = Vec3.zero(), largest: Vector = Vec3.zero()
   for i in 2..corners.size {
-    piece = area_vector([first, vertices[corners[i - 1]], vertices[corners[i]]])
+    (previous, next) = (walk.vertex(corners, i - 1), walk.vertex(corners, i))
+    piece = area_vector([first, vertices[previous], vertices[next]])
     area += piece
     if piece.length_squared() > largest.length_squared() { largest = piece }
   }
@@ -126,7 +127,8 @@ fn flatten(vertices: [Vector], corners: [u32]) -> List<Corner>? {
   if largest.length_squared() == 0.0 { return none }
   axis = largest.dominant_axis()  // The whole area won't do, since a bow tie's halves cancel out.
   mirror = 1.0.copysign(area.component(axis))
-  corners.map(vertex => {
+  List.filled_by(corners.size, i => {
+    vertex = walk.vertex(corners, i)
     offset = vertices[vertex] - first
     point = vec2(offset.component((axis + 1) % 3) * mirror, offset.component((axis + 2) % 3))
     Corner { vertex, point }

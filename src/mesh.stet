@@ -5,20 +5,17 @@ import ./shape { Shape }
 // Three positions in a mesh's `vertices`.
 pub type Triangle = [u32; 3]
 
-// The triangles start..end, which were cut from one face.
-pub data Polygon { start: Size, end: Size }
+// A face of four or more corners, which was cut into the triangles start..end. One that isn't flat
+// may be cut again, so it keeps its corners, in order around it. A flat one keeps none.
+pub data Polygon { start: Size, end: Size, corners: List<u32> }
 
-// A face that isn't flat, with its corners in order around it. Its triangles begin at `start`.
-pub data Warped { start: Size, corners: List<u32> }
-
-pub fn Warped.end(self) -> Int { @start + @corners.size - 2 }
+pub fn Polygon.is_warped(self) -> Bool { not @corners.is_empty() }
 
 // A triangle that's in none of the polygons is a face by itself.
 pub data Mesh {
   vertices: List<Vector> = [],
   triangles: List<Triangle> = [],
   polygons: List<Polygon> = [],
-  warped: List<Warped> = [],
 }
 
 // A triangle's corners, from a mesh's vertices or from a copy of them in another frame.

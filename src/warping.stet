@@ -5,7 +5,7 @@ import ./boxes { Extent, Tree }
 import ./cutting { Walk }
 import ./difference { Difference }
 import ./geometry { Vector, file_tolerance }
-import ./mesh { Mesh, Triangle, Warped }
+import ./mesh { Mesh, Polygon, Triangle }
 
 // Returns the scenes before and after. AFTER's faces follow BEFORE's first, so all that's left for
 // BEFORE's to follow is a pair of triangles. Each keeps its own vertices, so that no crack opens.
@@ -15,11 +15,13 @@ pub fn cut_alike(take before: Mesh, take after: Mesh) -> (Mesh, Mesh) {
     identical(result.0, old before) and identical(result.1, old after)
   }
 
-  if before.warped.is_empty() and after.warped.is_empty() { return (before, after) }
+  if not (has_warped_face(before) or has_warped_face(after)) { return (before, after) }
   differing = Difference.between(before, after)
   recut = follow(after, differing.after, before, differing.before)
   (follow(before, differing.before, recut, differing.after), recut)
 }
+
+fn has_warped_face(scene: Mesh) -> Bool { scene.polygons.any(face => face.is_warped()) }
 
 // Cuts the scene's faces as the model has them. Each comes with the triangles that may differ.
 fn follow(take scene: Mesh, differing: [Int], model: Mesh, model_differing: [Int]) -> Mesh {
@@ -40,12 +42,12 @@ fn follow(take scene: Mesh, differing: [Int], model: Mesh, model_differing: [Int
 }
 
 // The warped faces that have any of these triangles.
-fn warped_among(scene: Mesh, triangles: [Int]) -> List<Warped> {
+fn warped_among(scene: Mesh, triangles: [Int]) -> List<Polygon> {
   claim if triangles.is_empty() { result.is_empty() }
 
   var is_listed = List.filled(scene.triangles.size, false)
   for i in triangles { is_listed[i] = true }
-  scene.warped.filter(face => is_listed[face.start..face.end()].has(true))
+  scene.polygons.filter(face => face.is_warped() and is_listed[face.start..face.end].has(true))
 }
 
 // A scene's triangles and its larger warped faces, to be looked up by their corners.
@@ -53,7 +55,7 @@ type Guide {
   model: read Mesh,
   triangles: [Int],
   triangle_tree: Tree,
-  faces: List<Warped>,
+  faces: List<Polygon>,
   face_tree: Tree,
 }
 
@@ -76,8 +78,8 @@ fn place_of(scene: Mesh, corners: [u32]) -> Extent {
 }
 
 // The quad's other diagonal, if that's the only one that the model has.
-fn Guide.cut_of_quad(self, scene: Mesh, face: Warped) -> List<Triangle>? {
-  cut = scene.triangles[face.start..face.end()]
+fn Guide.cut_of_quad(self, scene: Mesh, face: Polygon) -> List<Triangle>? {
+  cut = scene.triangles[face.start..face.end]
   if cut.all(triangle => @has(scene, triangle)) { return none }
   [a, b, c, d] = face.corners else panic("it's a quad")
   if @has(scene, [a, b, c]) and @has(scene, [a, c, d]) { return [[a, b, c], [a, c, d]] }
@@ -94,7 +96,7 @@ fn Guide.has(self, scene: Mesh, triangle: Triangle) -> Bool {
 }
 
 // The cut of the model's face that's on the same corners, with the scene's vertices.
-fn Guide.cut_of(self, scene: Mesh, face: Warped) -> List<Triangle>? {
+fn Guide.cut_of(self, scene: Mesh, face: Polygon) -> List<Triangle>? {
   twin = @faces[
     try @face_tree.find(place_of(scene, face.corners), i => {
       @walk_along(@faces[i].corners, scene, face.corners) is not none
@@ -104,7 +106,7 @@ fn Guide.cut_of(self, scene: Mesh, face: Warped) -> List<Triangle>? {
   walk = try @walk_along(twin.corners, scene, face.corners)
   var own = Map<u32, u32>()
   for i, vertex in twin.corners { own[vertex] = walk.vertex(face.corners, i) }
-  @model.triangles[twin.start..twin.end()].map(([a, b, c]) => [own[a], own[b], own[c]])
+  @model.triangles[twin.start..twin.end].map(([a, b, c]) => [own[a], own[b], own[c]])
 }
 
 // A way around the scene's corners that keeps within the tolerance of the model's.
