@@ -20,7 +20,31 @@ test "a triangle differs just if one scene has it more often" (
   found = Difference.between(scene_of(before), scene_of(after))
   for kind in 0..=4 {
     surplus = before.count(listed => listed.0 == kind) - after.count(listed => listed.0 == kind)
-    expect found.before.any(i => before[i].0 == kind) == (surplus > 0)
-    expect found.after.any(i => after[i].0 == kind) == (surplus < 0)
+    expect differing(found.before).any(i => before[i].0 == kind) == (surplus > 0)
+    expect differing(found.after).any(i => after[i].0 == kind) == (surplus < 0)
   }
+}
+
+fn expected_matches(own: [(Kind, Bool)], other: [(Kind, Bool)]) -> List<Match> {
+  own.map(((kind, _)) => {
+    if not other.any(listed => listed.0 == kind) { return Match.unmatched }
+    is_surplus = own.count(listed => listed.0 == kind) > other.count(listed => listed.0 == kind)
+    if is_surplus { :surplus } else { :matched }
+  })
+}
+
+test "each triangle is judged by all of its listings, wherever they are" (
+  before: List<(Kind, Bool)>,
+  after: List<(Kind, Bool)>,
+) {
+  expect Difference.throughout(scene_of(before), scene_of(after)) == Difference {
+    before: expected_matches(before, after),
+    after: expected_matches(after, before),
+  }
+}
+
+test "a triangle that both files begin with is only counted when their ends are searched" {
+  (before, after) = (scene_of([(0, false)]), scene_of([(0, false), (0, true)]))
+  expect Difference.between(before, after).after == [:matched, :unmatched]
+  expect Difference.throughout(before, after).after == [:surplus, :surplus]
 }

@@ -5,7 +5,7 @@
 // would do that too, but would open cracks between it and whatever it's joined to.
 import parallel
 import ./cover { Cover }
-import ./difference { Difference }
+import ./difference { Difference, differing }
 import ./mesh { Mesh }
 import ./shape { Shape }
 
@@ -19,9 +19,9 @@ pub fn share_surfaces(take before: Mesh, take after: Mesh) -> (Mesh, Mesh) {
   // Nothing is moved or taken away, so no light gets in where a file lets none.
   claim begins_with(result.0, old before) and begins_with(result.1, old after)
 
-  differing = Difference.between(before, after)
-  earlier = parallel.map(differing.before, i => before.shape(i))
-  later = parallel.map(differing.after, i => after.shape(i))
+  matches = Difference.between(before, after)
+  earlier = parallel.map(differing(matches.before), i => before.shape(i))
+  later = parallel.map(differing(matches.after), i => after.shape(i))
   (extended(before, shared_parts(later, earlier)), extended(after, shared_parts(earlier, later)))
 }
 

@@ -16,9 +16,10 @@ pub fn cut_alike(take before: Mesh, take after: Mesh) -> (Mesh, Mesh) {
   }
 
   if not (has_warped_face(before) or has_warped_face(after)) { return (before, after) }
-  differing = Difference.between(before, after)
-  recut = follow(after, differing.after, before, differing.before)
-  (follow(before, differing.before, recut, differing.after), recut)
+  matches = Difference.between(before, after)
+  (earlier, later) = (difference.differing(matches.before), difference.differing(matches.after))
+  recut = follow(after, later, before, earlier)
+  (follow(before, earlier, recut, later), recut)
 }
 
 fn has_warped_face(scene: Mesh) -> Bool { scene.polygons.any(face => face.is_warped()) }
