@@ -3,7 +3,6 @@ import cli
 import io
 import parallel
 import system
-import ./addition
 import ./almanac { Almanac, Location }
 import ./balcony { Balcony, Spacing }
 import ./calendar { ClockTime, Date, Step, UtcOffset }
@@ -14,6 +13,7 @@ import ./daylight { LitShare }
 import ./geometry { Vector, max_coordinate }
 import ./headroom
 import ./key
+import ./marking
 import ./mesh { Mesh }
 import ./obj
 import ./picture
@@ -22,7 +22,7 @@ import ./report
 import ./rounding
 import ./study { Finding, Study }
 import ./sun { Sun }
-import ./view { View, pixels_showing }
+import ./view { View }
 import ./warping
 
 const default_step = 10
@@ -270,10 +270,8 @@ fn run(options: Options) {
   (own_before, own_after) = warping.cut_alike(before_file, after_file)
   warn_of_low_floors(balconies, own_before, own_after)
 
-  // These come from AFTER's own faces, since a copy of an old wall can lie just in front of a new
-  // one.
   marks: Marks = if options.mark_new {
-    pixels_showing(camera, own_after, addition.new_faces(own_before, own_after), options.ground)
+    marking.new_pixels(camera, own_before, own_after, options.ground)
   } else {
     none
   }

@@ -2,7 +2,7 @@ import random
 import ./camera { camera_at }
 import ./colors { ColorName, name_of }
 import ./geometry { up }
-import ./view { pixels_showing }
+import ./marking { pixels_showing }
 import ./tracer { jitter, mesh_of_panels, random_panels }
 
 // This is the key that README.md gives.

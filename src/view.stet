@@ -1,4 +1,5 @@
-// Finds the surface that's seen at each pixel. This is done once, and serves for every sun.
+// Finds the surface that's seen at each pixel. A view doesn't depend on the sun, so one serves
+// for all of them.
 import parallel
 import ./bins
 import ./camera { Camera }
@@ -7,15 +8,11 @@ import ./mesh { Mesh, corners_of }
 import ./raster { Window }
 import ./shadow { Surface }
 import ./shape { Shape, normal_of }
-import ./street
 
 const strip_rows = 16
 
 // How far the bare ground is drawn, in meters from the viewer.
 const ground_reach = 20_000.0
-
-// Two faces in one plane get depths that differ by less than this share, from rounding alone.
-const depth_rounding = 1e-7
 
 // `nearness` is 1 / depth, so it's 0 for the sky. `face` is a position in the view's normals.
 type Pixel { nearness: F64, face: u32 }
@@ -25,7 +22,7 @@ pub type View {
   pixels: List<Pixel>,
   // One for each triangle and then one for the ground, all turned toward the eye.
   normals: List<Vector>,
-  level: F64,  // the ground's height
+  pub readonly level: F64,  // the ground's height
 }
 
 // Meshes often have no street, so level ground is drawn at the height `ground`, or else at their
@@ -74,6 +71,11 @@ pub fn View.new(camera: Camera, mesh: Mesh, ground: F64? = none) -> View {
   })
 
   View { camera, pixels, normals, level }
+}
+
+// The ground is only drawn below the eye, so one that's infinitely high is never drawn.
+pub fn View.without_ground(camera: Camera, mesh: Mesh) -> View {
+  View(camera, mesh, ground: F64.infinity())
 }
 
 // The least z of the faces that have an area, or infinity if none has.
@@ -130,17 +132,12 @@ pub inline fn View.surface(self, index: Int) -> Surface? {
   }
 }
 
-// Says which pixels show `part`, which has some of the scene's faces. The street isn't one of them.
-// Depths are compared, and not faces, since two faces in one place take its pixels by chance.
-pub fn pixels_showing(camera: Camera, scene: Mesh, part: Mesh, ground: F64? = none) -> List<Bool> {
-  (whole, alone) = (View(camera, scene, ground), View(camera, part, ground: F64.infinity()))
+// 1 / depth, which is 0 for the sky.
+pub inline fn View.nearness_at(self, index: Int) -> F64 { @pixels[index].nearness }
 
-  // The last face is the ground itself. From under that, nothing is seen as a street.
-  is_street = street.find(scene, whole.level) + [true]
-  is_from_above = camera.frame.origin.z > whole.level
-  parallel.filled_by(whole.pixels.size, i => {
-    seen = whole.pixels[i]
-    alone.pixels[i].nearness > seen.nearness * (1.0 - depth_rounding)
-      and not (is_from_above and is_street[seen.face])
-  })
+// The position in the mesh of the triangle that's seen, or none for the sky or the bare ground.
+pub inline fn View.triangle_at(self, index: Int) -> Int? {
+  pixel = @pixels[index]
+  is_ground = pixel.face == @normals.size - 1
+  if pixel.nearness == 0.0 or is_ground { none } else { pixel.face }
 }
