@@ -47,45 +47,45 @@ pub data DayFinding { daylight: Daylight, texel_width: F64 }
 pub data DayOutcome { pixels: List<Minutes>, findings: List<DayFinding> }
 
 // What a balcony's counts under one sun say of it. Without a sun, it has none.
-spec fn verdict(site: Study, balcony: Int, sun: Sun?, share: LitShare) -> Exposure {
+spec fn verdict(study: Study, balcony: Int, sun: Sun?, share: LitShare) -> Exposure {
   risen = sun else return :always_shaded
-  finding = site.under(risen).findings.get(balcony) else return :always_shaded
+  finding = study.under(risen).findings.get(balcony) else return :always_shaded
   daylight.judge(finding.tally, share)
 }
 
 // `suns` has an item for each step, which is none if the sun isn't above the horizon.
-pub fn follow(site: Study, suns: [Sun?], step: Step, share: LitShare) -> DayOutcome {
-  claim result.findings.size == site.samples.bounds.size - 1
+pub fn follow(study: Study, suns: [Sun?], step: Step, share: LitShare) -> DayOutcome {
+  claim result.findings.size == study.samples.bounds.size - 1
 
   // A day agrees with the counts that its suns give one at a time.
   claim every i, finding in result.findings {
-    finding.daylight == Daylight.of(suns.map(sun => verdict(site, i, sun, share)), step)
+    finding.daylight == Daylight.of(suns.map(sun => verdict(study, i, sun, share)), step)
   }
 
   // If nothing is built or pulled down, nobody loses or gains a minute.
-  claim if identical(site.before, site.after) {
+  claim if identical(study.before, study.after) {
     every finding in result.findings { finding.daylight.lost == 0 and finding.daylight.gained == 0 }
   }
 
-  balcony_count = site.samples.bounds.size - 1
-  var pixels = List.filled(site.view.pixel_count(), Minutes {})
+  balcony_count = study.samples.bounds.size - 1
+  var pixels = List.filled(study.view.pixel_count(), Minutes {})
   var texel_widths = List.filled(balcony_count, 0.0)
   var by_step = List<List<Exposure>>()
   for at, sun in suns {
     invariant by_step.size == at and texel_widths.size == balcony_count
     invariant every k in 0..at {
       by_step[k].size == balcony_count
-        and every i in 0..balcony_count { by_step[k][i] == verdict(site, i, suns[k], share) }
+        and every i in 0..balcony_count { by_step[k][i] == verdict(study, i, suns[k], share) }
     }
 
-    invariant if identical(site.before, site.after) {
+    invariant if identical(study.before, study.after) {
       every of_step in by_step {
         every answer in of_step { answer is :always_lit | :always_shaded }
       }
     }
 
     if sun is some(risen) {
-      outcome = site.under(risen)
+      outcome = study.under(risen)
       add_step(edit pixels, outcome.pixels, step)
       for i, edit width in texel_widths { width = max(width, outcome.findings[i].texel_width) }
       by_step.push(outcome.findings.map(finding => daylight.judge(finding.tally, share)))
@@ -96,7 +96,7 @@ pub fn follow(site: Study, suns: [Sun?], step: Step, share: LitShare) -> DayOutc
 
   findings = List.filled_by(balcony_count, i => {
     steps = by_step.map(of_step => of_step[i])
-    prove steps == suns.map(sun => verdict(site, i, sun, share))
+    prove steps == suns.map(sun => verdict(study, i, sun, share))
     DayFinding { daylight: Daylight.of(steps, step), texel_width: texel_widths[i] }
   })
 

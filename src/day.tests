@@ -98,9 +98,9 @@ test "a balcony's day is what its suns give it alone, one at a time" (seed: u32)
 }
 
 fn expect_own_minutes_in_each_pixel(trial: Trial, width: Int, height: Int) {
-  site = trial.study(trial.balconies, width, height)
-  by_sun = trial.suns.filter_map(sun => site.under(try sun).pixels)
-  for i, minutes in follow(site, trial.suns, trial.step, trial.share).pixels {
+  study = trial.study(trial.balconies, width, height)
+  by_sun = trial.suns.filter_map(sun => study.under(try sun).pixels)
+  for i, minutes in follow(study, trial.suns, trial.step, trial.share).pixels {
     expect Int(minutes.before)
       == trial.step * by_sun.count(pixels => pixels[i] is :always_lit | :newly_shaded)
     expect Int(minutes.after)

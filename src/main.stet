@@ -193,7 +193,7 @@ type Marks = List<Bool>?
 
 // Saves each sun's picture, and returns the table of counts.
 fn study_suns(
-  site: Study,
+  study: Study,
   marks: Marks,
   balconies: [Balcony],
   suns: [NamedSun],
@@ -204,16 +204,16 @@ fn study_suns(
     result == report.format(
       balconies,
       suns.map(named => named.label),
-      suns.map(named => site.under(named.sun).findings),
+      suns.map(named => study.under(named.sun).findings),
     )
   }
 
   var findings = List<List<Finding>>()
   for named in suns {
-    outcome = site.under(named.sun)
-    var pixels = picture.paint(site.view, named.sun, outcome.pixels)
-    if marks is some(is_new) { pixels = picture.mark_new(site.view, is_new, pixels) }
-    save_picture(folder, named.file_name, site.view.camera.width, pixels)
+    outcome = study.under(named.sun)
+    var pixels = picture.paint(study.view, named.sun, outcome.pixels)
+    if marks is some(is_new) { pixels = picture.mark_new(study.view, is_new, pixels) }
+    save_picture(folder, named.file_name, study.view.camera.width, pixels)
     findings.push(outcome.findings)
   }
 
@@ -221,20 +221,20 @@ fn study_suns(
 }
 
 // Saves each day's picture, and returns the table of minutes.
-fn study_days(site: Study, marks: Marks, balconies: [Balcony], days: Days, folder: Path) -> Text {
+fn study_days(study: Study, marks: Marks, balconies: [Balcony], days: Days, folder: Path) -> Text {
   // The table comes from the study alone, so marking changes no row.
   claim if succeeds {
     result == report.format_days(balconies, days.dates, days.dates.map(date => {
-      day.follow(site, days.almanac.suns_on(date, days.step), days.step, days.lit_share).findings
+      day.follow(study, days.almanac.suns_on(date, days.step), days.step, days.lit_share).findings
     }))
   }
 
-  width = site.view.camera.width
+  width = study.view.camera.width
   var findings = List<List<DayFinding>>()
   for date in days.dates {
-    outcome = day.follow(site, days.almanac.suns_on(date, days.step), days.step, days.lit_share)
-    var pixels = picture.paint_day(site.view, outcome.pixels)
-    if marks is some(is_new) { pixels = picture.mark_new(site.view, is_new, pixels) }
+    outcome = day.follow(study, days.almanac.suns_on(date, days.step), days.step, days.lit_share)
+    var pixels = picture.paint_day(study.view, outcome.pixels)
+    if marks is some(is_new) { pixels = picture.mark_new(study.view, is_new, pixels) }
     pixels += key.paint(date, width, marks_new: marks is not none)
     save_picture(folder, "day-{date}.png", width, pixels)
     findings.push(outcome.findings)
@@ -278,10 +278,10 @@ fn run(options: Options) {
 
   (before, after) = rounding.share_surfaces(own_before, own_after)
   view = View(camera, after, options.ground)
-  site = Study { before, after, view, samples, map_size: options.map_size }
+  study = Study { before, after, view, samples, map_size: options.map_size }
   counts = match request {
-    :suns(suns) => study_suns(site, marks, balconies, suns, options.out.path())
-    :days(days) => study_days(site, marks, balconies, days, options.out.path())
+    :suns(suns) => study_suns(study, marks, balconies, suns, options.out.path())
+    :days(days) => study_days(study, marks, balconies, days, options.out.path())
   }
 
   if options.balconies is none { return }

@@ -104,7 +104,7 @@ test "saves a picture for each sun" with scenarios {
 test "a picture shows the scene after, under its own sun, as the options ask" with scenarios {
   camera = camera_at(vec3(0.0, 5.0, 1.5), vec3(0.0, 0.0, 0.0), 100.0, 24, 16)
   (before, after) = (obj.parse(moved_wall.before), obj.parse(moved_wall.after))
-  site = Study {
+  study = Study {
     before,
     after,
     view: View(camera, after),
@@ -116,7 +116,7 @@ test "a picture shows the scene after, under its own sun, as the options ask" wi
     options = "--fov 100 --width 24 --height 16 --sun 180,45 --sun 140,20"
     expect moved_wall.run(options) == CommandResult {}
     for sun in [Sun { azimuth: 180.0, altitude: 45.0 }, Sun { azimuth: 140.0, altitude: 20.0 }] {
-      expected = png.encode(24, 16, picture.paint(site.view, sun, site.under(sun).pixels))
+      expected = png.encode(24, 16, picture.paint(study.view, sun, study.under(sun).pixels))
       expect read_file_bytes("out/sun-{sun.azimuth}-{sun.altitude}.png") == expected
     }
   })
