@@ -4,7 +4,7 @@ import io
 import parallel
 import system
 import ./almanac { Almanac, Location }
-import ./balcony { Balcony, Spacing }
+import ./balcony { Balcony, Samples, Spacing }
 import ./calendar { ClockTime, Date, Step, UtcOffset }
 import ./camera { Camera, FieldOfView, Side }
 import ./cascade { MapSize }
@@ -19,10 +19,8 @@ import ./obj
 import ./picture
 import ./png { Rgb }
 import ./report
-import ./rounding
 import ./study { Finding, Study }
 import ./sun { Sun }
-import ./view { View }
 import ./warping
 
 const default_step = 10
@@ -136,6 +134,11 @@ fn Options.day_option(self) -> Str? {
   none
 }
 
+fn Options.camera(self) -> Camera {
+  Camera.aimed(@eye.point, @look_at.point, @fov, @width, @height)
+    else fail Failure.bad_input("--look-at has to be apart from --eye")
+}
+
 fn sun_of_moment(almanac: Almanac, date: Date, at: ClockTime) -> NamedSun {
   sun = almanac.sun_at(date, 60 * at.minutes)
     else fail Failure.bad_input("--at: the sun isn't above the horizon at {at} on {date}")
@@ -143,16 +146,19 @@ fn sun_of_moment(almanac: Almanac, date: Date, at: ClockTime) -> NamedSun {
   NamedSun { sun, label: "{date}T{at}", file_name: "sun-{date}-{digits}.png" }
 }
 
-fn read_meshes(before: cli.File, after: cli.File) -> (Mesh, Mesh) {
+// Returns the scenes before and after, in which a face that isn't flat has one shape.
+fn read_scenes(before: cli.File, after: cli.File) -> (Mesh, Mesh) {
   (before_bytes, after_bytes) = (io.read(before.path()), io.read(after.path())) catch e {
     fail Failure.bad_input(e.unquoted())
   }
 
   (before_name, after_name) = ("{before}", "{after}")
-  parallel.both_complete(
+  (before_mesh, after_mesh) = parallel.both_complete(
     () => parse_mesh(before_name, before_bytes),
     () => parse_mesh(after_name, after_bytes),
   )
+
+  warping.cut_alike(before_mesh, after_mesh)
 }
 
 fn parse_mesh(file: Str, bytes: [u8]) -> Mesh {
@@ -165,6 +171,13 @@ fn read_balconies(file: cli.File) -> List<Balcony> {
   text = io.read_text(file.path()) catch e { fail Failure.bad_input(e.unquoted()) }
   balcony.parse(text) catch e {
     fail Failure.bad_input("{file}:{e.line}: {e.problem.message}")
+  }
+}
+
+fn sample_balconies(balconies: [Balcony], spacing: Spacing) -> Samples {
+  balcony.sample(balconies, spacing) catch _ {
+    limit = balcony.max_samples.with_commas()
+    fail Failure.bad_input("the balconies have over {limit} samples, so raise --spacing")
   }
 }
 
@@ -185,6 +198,12 @@ fn save_picture(folder: Path, name: Str, width: Side, pixels: [Rgb]) {
     io.save("{folder}/{name}", file, durable: false)
   } catch e {
     fail Failure.output_lost(e.unquoted())
+  }
+}
+
+fn print_counts(counts: Str) {
+  io.write_stdout(counts) catch e {
+    fail Failure.output_lost("the counts are incomplete: {e.unquoted()}")
   }
 }
 
@@ -257,37 +276,25 @@ fn run(options: Options) {
   }
 
   request = options.request()
-  camera = Camera.aimed(
-    options.eye.point, options.look_at.point, options.fov, options.width, options.height,
-  ) else fail Failure.bad_input("--look-at has to be apart from --eye")
+  camera = options.camera()
   balconies = if options.balconies is some(file) { read_balconies(file) } else { List<Balcony>() }
-  samples = balcony.sample(balconies, options.spacing) catch _ {
-    limit = balcony.max_samples.with_commas()
-    fail Failure.bad_input("the balconies have over {limit} samples, so raise --spacing")
-  }
+  samples = sample_balconies(balconies, options.spacing)
+  (before, after) = read_scenes(options.before, options.after)
 
-  (before_file, after_file) = read_meshes(options.before, options.after)
-  (own_before, own_after) = warping.cut_alike(before_file, after_file)
-  warn_of_low_floors(balconies, own_before, own_after)
-
+  warn_of_low_floors(balconies, before, after)
   marks: Marks = if options.mark_new {
-    marking.new_pixels(camera, own_before, own_after, options.ground)
+    marking.new_pixels(camera, before, after, options.ground)
   } else {
     none
   }
 
-  (before, after) = rounding.share_surfaces(own_before, own_after)
-  view = View(camera, after, options.ground)
-  study = Study { before, after, view, samples, map_size: options.map_size }
+  study = Study(before, after, camera, options.ground, samples, options.map_size)
   counts = match request {
     :suns(suns) => study_suns(study, marks, balconies, suns, options.out.path())
     :days(days) => study_days(study, marks, balconies, days, options.out.path())
   }
 
-  if options.balconies is none { return }
-  io.write_stdout(counts) catch e {
-    fail Failure.output_lost("the counts are incomplete: {e.unquoted()}")
-  }
+  if options.balconies is not none { print_counts(counts) }
 }
 
 fn main() -> u8 {

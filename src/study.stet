@@ -1,14 +1,32 @@
 // Works out what the work does to a neighborhood's light, one sun at a time.
 import parallel
 import ./balcony { Samples }
+import ./camera { Camera }
 import ./cascade { MapSize }
 import ./exposure { Exposure, Tally }
 import ./mesh { Mesh }
+import ./rounding
 import ./shadow { Maps, Surface }
 import ./sun { Sun }
 import ./view { View }
 
+// The scenes are those that cast the shadows, and the view is of the one after.
 pub data Study { before: Mesh, after: Mesh, view: View, samples: Samples, map_size: MapSize }
+
+// Takes each scene with just its own faces. The study's scenes have more: where the files round a
+// surface differently, each gets the other's copy too.
+pub fn Study.new(
+  take before: Mesh,
+  take after: Mesh,
+  camera: Camera,
+  ground: F64?,
+  take samples: Samples,
+  map_size: MapSize,
+) -> Study {
+  (shared_before, shared_after) = rounding.share_surfaces(before, after)
+  view = View(camera, shared_after, ground)
+  Study { before: shared_before, after: shared_after, view, samples, map_size }
+}
 
 // One balcony's counts, and the width in meters of the coarsest texel that they rest on.
 pub data Finding { tally: Tally, texel_width: F64 }

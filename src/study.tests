@@ -2,7 +2,7 @@ import random { Rng }
 import vectors { vec3 }
 import ./balcony
 import ./blocks { Block, block, mesh_of, random_blocks }
-import ./camera { Camera, camera_at }
+import ./camera { camera_at }
 import ./colors { name_of }
 import ./geometry { Vector, up }
 import ./picture
