@@ -86,19 +86,38 @@ fn count_while(limit: Size, passes: fn(Int) -> Bool) -> Size {
 // Leaves out the first `start` triangles and the last `tail`. Each bin is a job for one core.
 fn compare(before: Mesh, after: Mesh, start: Size, tail: Size) -> Difference {
   claim result.after.size == after.triangles.size
-  claim if start == 0 and tail == 0 and adds_nothing(before, after) {
-    not result.after.has(:unmatched)
-  }
+  spec has_all = start == 0 and tail == 0 and adds_nothing(before, after)
+  claim if has_all { not result.after.has(:unmatched) }
 
   (of_before, of_after) = (binned(before, start, tail), binned(after, start, tail))
   parts = parallel.filled_by(1 << bin_bits, bin => {
     compare_bin(before, of_before[bin], after, of_after[bin])
   })
 
+  prove if has_all {
+    every bin in 0..1 << bin_bits {
+      every j in of_after[bin] {
+        any i in of_before[bin] {
+          key_of(before.triangles[i], before) == key_of(after.triangles[j], after)
+        }
+      }
+    }
+  }
+
+  prove if has_all {
+    every part in parts { not part.after.has(:unmatched) }
+  }
+
   var whole = Difference.all_matched(before, after)
   for bin, part in parts {
+    invariant if has_all { not whole.after.has(:unmatched) }
+
     for k, i in of_before[bin] { whole.before[i] = part.before[k] }
-    for k, i in of_after[bin] { whole.after[i] = part.after[k] }
+    for k, i in of_after[bin] {
+      invariant if has_all { not whole.after.has(:unmatched) }
+
+      whole.after[i] = part.after[k]
+    }
   }
 
   whole
@@ -106,12 +125,32 @@ fn compare(before: Mesh, after: Mesh, start: Size, tail: Size) -> Difference {
 
 // The positions of the triangles in each bin. Equal ones get the same bin.
 fn binned(scene: Mesh, start: Size, tail: Size) -> List<List<Int>> {
+  claim result.size == 1 << bin_bits
+  claim every i in start..scene.triangles.size - tail {
+    result[bin_of(key_of(scene.triangles[i], scene))].has(i)
+  }
+
+  claim every bin, positions in result {
+    every i in positions {
+      0 <= i < scene.triangles.size and bin_of(key_of(scene.triangles[i], scene)) == bin
+    }
+  }
+
   chosen = parallel.filled_by(scene.triangles.size - start - tail, k => {
     bin_of(key_of(scene.triangles[start + k], scene))
   })
 
   var bins = List.filled_by(1 << bin_bits, _ => List<Int>())
-  for k, bin in chosen { bins[bin].push(start + k) }
+  for k, bin in chosen {
+    invariant bins.size == 1 << bin_bits
+    invariant every done in 0..k { bins[chosen[done]].has(start + done) }
+    invariant every number, positions in bins {
+      every i in positions { start <= i < start + k and chosen[i - start] == number }
+    }
+
+    bins[bin].push(start + k)
+  }
+
   bins
 }
 
@@ -127,11 +166,30 @@ type Listings { before: Size = 0, after: Size = 0 }
 
 // The result has an item for each of the positions that are given.
 fn compare_bin(before: Mesh, of_before: [Int], after: Mesh, of_after: [Int]) -> Difference {
+  claim result.after.size == of_after.size
+  claim every k, j in of_after {
+    if any i in of_before {
+      key_of(before.triangles[i], before) == key_of(after.triangles[j], after)
+    } {
+      result.after[k] is not :unmatched
+    }
+  }
+
   earlier = of_before.map(i => key_of(before.triangles[i], before))
   later = of_after.map(i => key_of(after.triangles[i], after))
   var listings = Map<[Spot; 3], Listings>()
-  for key in earlier { listings.get_or_insert(key, Listings {}).before += 1 }
-  for key in later { listings.get_or_insert(key, Listings {}).after += 1 }
+  for k, key in earlier {
+    invariant every done in earlier[..k] { listings.has(done) and listings[done].before > 0 }
+
+    listings.get_or_insert(key, Listings {}).before += 1
+  }
+
+  for key in later {
+    invariant every done in earlier { listings.has(done) and listings[done].before > 0 }
+
+    listings.get_or_insert(key, Listings {}).after += 1
+  }
+
   Difference {
     before: earlier.map(key => listings[key]).map(count => match_of(count.before, count.after)),
     after: later.map(key => listings[key]).map(count => match_of(count.after, count.before)),
