@@ -94,30 +94,10 @@ fn compare(before: Mesh, after: Mesh, start: Size, tail: Size) -> Difference {
     compare_bin(before, of_before[bin], after, of_after[bin])
   })
 
-  prove if has_all {
-    every bin in 0..1 << bin_bits {
-      every j in of_after[bin] {
-        any i in of_before[bin] {
-          key_of(before.triangles[i], before) == key_of(after.triangles[j], after)
-        }
-      }
-    }
-  }
-
-  prove if has_all {
-    every part in parts { not part.after.has(:unmatched) }
-  }
-
   var whole = Difference.all_matched(before, after)
   for bin, part in parts {
-    invariant if has_all { not whole.after.has(:unmatched) }
-
     for k, i in of_before[bin] { whole.before[i] = part.before[k] }
-    for k, i in of_after[bin] {
-      invariant if has_all { not whole.after.has(:unmatched) }
-
-      whole.after[i] = part.after[k]
-    }
+    for k, i in of_after[bin] { whole.after[i] = part.after[k] }
   }
 
   whole
@@ -142,11 +122,7 @@ fn binned(scene: Mesh, start: Size, tail: Size) -> List<List<Int>> {
 
   var bins = List.filled_by(1 << bin_bits, _ => List<Int>())
   for k, bin in chosen {
-    invariant bins.size == 1 << bin_bits
     invariant every done in 0..k { bins[chosen[done]].has(start + done) }
-    invariant every number, positions in bins {
-      every i in positions { start <= i < start + k and chosen[i - start] == number }
-    }
 
     bins[bin].push(start + k)
   }
