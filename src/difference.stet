@@ -9,7 +9,7 @@ const bin_bits = 8
 // wall, or a wall between two houses, so the listings are counted.
 //
 // Rounding and warping look at a surplus, since the other file may have that second side rounded or
-// cut anew. But it's never marked as new, since the other scene has a face in just that place.
+// cut anew. But it doesn't make a face new, since the other scene has one in just that place.
 pub type Match =
   | matched    // The other scene lists it at least as often.
   | surplus    // The other scene lists it, but less often.
@@ -48,7 +48,8 @@ pub fn Difference.between(before: Mesh, after: Mesh) -> Difference {
   compare(before, after, start, tail)
 }
 
-// This searches the files' ends too, so an unmatched triangle is nowhere in the other scene.
+// This searches the files' ends too, so an unmatched triangle is nowhere in the other scene. It's
+// slower, and only marking needs it.
 pub fn Difference.throughout(before: Mesh, after: Mesh) -> Difference {
   claim result.after.size == after.triangles.size
   claim if adds_nothing(before, after) { not result.after.has(:unmatched) }
